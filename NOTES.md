@@ -1,0 +1,13 @@
+# Notes
+## Open questions
+- **Can the alarm fire again after an override?** The spec lifts the refusal once "the override has been used", and the p-value can't rise, so here it can't. Checks go on, but a second, harmful fault won't stop an overridden experiment.
+- **Who picks a user's arm?** The spec has the package refuse and tag assignments, but take its counts from the caller. Here the package picks the arm and doesn't count it, since a broken split usually shows only in what was logged downstream.
+
+## Rules that must always hold
+1. The p-value that I'm shown never rises from one check to the next.
+2. If my split is sound, my chance of ever getting an alarm is below the rate that I declared, however often I check.
+3. A check in which any arm's count has shrunk is rejected, and changes nothing.
+4. The alarm fires as soon as the p-value passes my rate. From then on nobody is assigned, unless the override has been used.
+5. Every assignment made after an override says so, and no other does.
+6. If my limits forbid the override, a program that uses it doesn't build.
+7. Every arm's share is positive, the shares add up to exactly 1,000,000 parts, and each arm is given exactly its share.

@@ -1,0 +1,66 @@
+// The sequential multinomial test of Lindon and Malek, "Anytime-Valid Inference for Multinomial
+// Count Data" (2022).
+//
+// The evidence against a split is a Bayes factor: the chance of the assignments so far if the true
+// shares came from a Dirichlet prior, divided by their chance under the intended shares. If the
+// split is sound, that starts at 1 and is a martingale. So by Ville's inequality, the chance that
+// it ever exceeds 1 / rate is below that rate.
+
+import math { tau }
+import ./plan { Plan, total_parts }
+
+// The prior is centered on the intended shares, and weighs as much as this many users. Any fixed
+// weight keeps the false-alarm rate. A heavier one finds slight skews sooner and gross ones later.
+const prior_users = 1_000
+
+// Returns the logarithm of the Bayes factor.
+//
+// The textbook formula subtracts log-gammas that grow like n ln n, and at large counts its rounding
+// alone would raise the alarm. Here each log-gamma is split into x ln x - x and a small remainder.
+// The large parts cancel on paper, and leave a deviance for each arm.
+pub fn log_evidence(plan: Plan, counts: [Int]) -> F64 {
+  proved require counts.size == plan.arms.size
+  proved require every count in counts { count >= 0 }
+
+  users = counts.sum(count => i128(count))
+  var evidence = 0.0
+  for at, arm in plan.arms {
+    prior = from_parts(i128(prior_users) * arm.share)
+    observed = prior + F64(counts[at])
+    expected = from_parts((users + prior_users) * arm.share)
+    excess = from_parts(i128(counts[at]) * total_parts - users * arm.share)
+    evidence += deviance(observed, expected, excess) + remainder_growth(prior, observed)
+  }
+
+  evidence - remainder_growth(F64(prior_users), F64(prior_users) + F64(users))
+}
+
+fn from_parts(parts: i128) -> F64 { F64(parts) / F64(total_parts) }
+
+// Returns observed * ln(observed / expected) - excess. The excess is observed - expected, which the
+// caller works out in integers, since the two floats may be too large to keep their difference.
+fn deviance(observed: F64, expected: F64, excess: F64) -> F64 {
+  ratio = excess / (observed + expected)
+  if ratio.abs() >= 0.1 { return observed * (observed / expected).ln() - excess }
+
+  // Those two terms nearly cancel here, so this sums the series of 2 * atanh(ratio), which is the
+  // same logarithm. Each term is under a hundredth of the one before.
+  var total = excess * ratio, power = 2.0 * observed * ratio
+  for odd in 3..=17 by 2 {
+    power *= ratio * ratio
+    total += power / F64(odd)
+  }
+
+  total
+}
+
+fn remainder_growth(from: F64, to: F64) -> F64 { gamma_remainder(to) - gamma_remainder(from) }
+
+// Returns ln(gamma(x)) - (x * ln(x) - x). From 30 up, Stirling's series is exact to the last digit.
+fn gamma_remainder(x: F64) -> F64 {
+  if x < 30.0 { return x.ln_gamma() - (x * x.ln() - x) }
+
+  square = x * x
+  series = 1.0 / 12.0 - (1.0 / 360.0 - (1.0 / 1260.0 - 1.0 / (1680.0 * square)) / square) / square
+  0.5 * (tau / x).ln() + series / x
+}

@@ -1,0 +1,85 @@
+import ./helpers { Weights, is_close, plan_of, shares_of }
+
+const even: List<Int> = [500_000, 500_000]
+const most = Int.max_value()
+
+fn evidence_of(shares: [Int], counts: [Int]) -> F64 { log_evidence(plan_of(shares), counts) }
+
+// The answers are from the textbook formula, worked to 80 digits by Python's mpmath.
+test "the evidence matches a reference, up to the largest counts" {
+  expect is_close(evidence_of(even, [5000, 5000]), -1.19917490908482)
+  expect is_close(evidence_of(even, [120, 0]), 6.39001314202436)
+  expect is_close(evidence_of(even, [821_588, 815_482]), 7.67937929003531)
+  expect is_close(evidence_of([100_000, 400_000, 500_000], [900, 4100, 5000]), 3.45517934956373)
+  expect is_close(evidence_of([1, 999_999], [3, 100]), 14.2215060099791)
+  expect is_close(evidence_of([29_000, 971_000], [1, 0]), 0.0)
+  expect is_close(evidence_of([10_000, 990_000], [0, 5000]), 32.2880630790776)
+  expect is_close(evidence_of(even, [1_000_006_000_000, 999_994_000_000]), 25.2915434732726)
+  expect is_close(
+    evidence_of([333_333, 666_667], [3_333_330_010_000_000_001, 6_666_670_000_000_000_000]),
+    -8.4209574230433,
+  )
+  expect is_close(evidence_of(even, [most, most]), -18.7270821383855)
+  expect is_close(evidence_of(even, [most, 9_223_371_996_854_775_807]), 24.6410048561584)
+  expect is_close(evidence_of([1, 999_999], [most, 0]), 1.274255937552e20)
+}
+
+test "there is no evidence before the first user" (weights: Weights) {
+  expect evidence_of(shares_of(weights), weights.map(_ => 0)) == 0.0
+}
+
+test "a lone arm never gives any evidence" (count: Size) {
+  expect evidence_of([1_000_000], [count]) == 0.0
+}
+
+// The model is the definition of the test. Before each user, it forecasts their arm from the prior
+// and the users so far, and it scores that forecast against the intended share.
+test "the evidence matches a model that takes one user at a time" (
+  weights: Weights,
+  runs: List<(u8, u8)>,
+) {
+  shares = shares_of(weights)
+  var counts = shares.map(_ => 0), score = 0.0
+  for (pick, users) in runs {
+    arm = Int(pick) % shares.size
+    intended = F64(shares[arm]) / 1e6
+    for _ in 0..users {
+      forecast = (1000.0 * intended + F64(counts[arm])) / (1000.0 + F64(counts.sum()))
+      score += (forecast / intended).ln()
+      counts[arm] += 1
+    }
+  }
+
+  expect is_close(evidence_of(shares, counts), score)
+}
+
+type Scale = Int where 0 <= it <= 12
+
+// This is all that Ville's inequality needs, so it's what covers a run that never ends.
+test "under a sound split, the next user leaves the mean evidence as it was" (
+  weights: Weights,
+  scale: Scale,
+  noise: [u8; 5],
+) {
+  shares = shares_of(weights)
+  counts = List.filled_by(shares.size, at => {
+    mean = shares[at] * 10.pow(scale) / 100
+    max(0, mean + (Int(noise[at]) - 128) * (mean.isqrt() + 32) / 32)
+  })
+
+  var mean_growth = 0.0
+  for at, share in shares {
+    var next = copy counts
+    next[at] += 1
+    growth = (evidence_of(shares, next) - evidence_of(shares, counts)).exp()
+    mean_growth += F64(share) / 1e6 * growth
+  }
+
+  expect is_close(mean_growth, 1.0)
+}
+
+type Count = Int where it >= 0
+
+test "any counts give a finite answer" (weights: Weights, counts: [Count; 5]) {
+  expect evidence_of(shares_of(weights), List.filled_by(weights.size, at => counts[at])).is_finite()
+}

@@ -13,12 +13,26 @@ import ./plan { Plan, total_parts }
 // weight keeps the false-alarm rate. A heavier one finds slight skews sooner and gross ones later.
 const prior_users = 1_000
 
+// Returns the p-value of these counts by themselves: 1 over the Bayes factor, and at most 1.
+pub fn p_value_of(plan: Plan, counts: [Int]) -> F64 {
+  proved require counts.size == plan.arms.size
+  proved require every count in counts { count >= 0 }
+
+  claim 0.0 <= result <= 1.0
+
+  odds = (-log_evidence(plan, counts)).exp()
+
+  // A NaN would never be below the false-alarm rate, and so would silence the alarm.
+  if not (odds >= 0.0) { panic("the evidence isn't a number") }
+  min(odds, 1.0)
+}
+
 // Returns the logarithm of the Bayes factor.
 //
 // The textbook formula subtracts log-gammas that grow like n ln n, and at large counts its rounding
 // alone would raise the alarm. Here each log-gamma is split into x ln x - x and a small remainder.
 // The large parts cancel on paper, and leave a deviance for each arm.
-pub fn log_evidence(plan: Plan, counts: [Int]) -> F64 {
+fn log_evidence(plan: Plan, counts: [Int]) -> F64 {
   proved require counts.size == plan.arms.size
   proved require every count in counts { count >= 0 }
 

@@ -4,8 +4,80 @@ pub module
 
 must only panic explicitly
 
+import ./evidence
 import ./plan
 
 pub type Arm = plan.Arm
 pub type Plan = plan.Plan
 pub type PlanError = plan.PlanError
+
+pub type Status = watching | alarmed
+
+// The state of one experiment. It's unique so that nobody can keep a copy from before the alarm,
+// and go on with that.
+pub unique type Monitor {
+  pub readonly plan: Plan,
+  // The counts of the last check that was accepted.
+  pub readonly counts: List<Int>,
+  // The lowest p-value of any check so far.
+  pub readonly p_value: F64,
+}
+  claim @counts.size == @plan.arms.size
+  claim every count in @counts { count >= 0 }
+  claim 0.0 <= @p_value <= 1.0
+  claim every method { @p_value <= old @p_value and identical(@plan, old @plan) }
+
+pub fn Monitor.new(take plan: Plan) -> Monitor {
+  claim identical(result.plan, old plan) and result.counts.all(count => count == 0)
+  claim result.p_value == 1.0 and result.status() == :watching
+
+  counts = List.filled(plan.arms.size, 0)
+  Monitor { plan, counts, p_value: 1.0 }
+}
+
+pub fn Monitor.status(self) -> Status {
+  claim (result == :watching) == (@p_value >= @plan.false_alarm_rate)
+
+  if @p_value < @plan.false_alarm_rate { :alarmed } else { :watching }
+}
+
+pub data WrongSize { arms: Size, counts: Size }
+pub data Shrinkage { arm: Text, previous: Int, count: Int }
+pub type CheckError = wrong_size(WrongSize) | count_shrank(Shrinkage)
+
+CheckError is Shown {
+  fn text(self) -> Text {
+    match self {
+      :wrong_size(size) => "expected a count for each of {size.arms} arms, but got {size.counts}"
+      :count_shrank(fall) => "arm {fall.arm}'s count fell from {fall.previous} to {fall.count}"
+    }
+  }
+}
+
+// Takes each arm's total so far, in the plan's order. Count each user once, however often they come
+// back. This can be called as often as you like.
+pub fn Monitor.check(edit self, counts: [Int]) -> Status fails CheckError {
+  claim succeeds
+    == (counts.size == @plan.arms.size and every at, count in counts { count >= (old @counts)[at] })
+
+  claim if fails { identical(self, old self) }
+  claim if succeeds { @counts == counts and result == @status() }
+  claim if succeeds {
+    @p_value == min(old @p_value, evidence.p_value_of(@plan, counts))
+  }
+
+  if counts.size != @counts.size {
+    fail :wrong_size(WrongSize { arms: @counts.size, counts: counts.size })
+  }
+
+  for at, count in counts {
+    previous = @counts[at]
+    if count < previous {
+      fail :count_shrank(Shrinkage { arm: @plan.arms[at].name, previous, count })
+    }
+  }
+
+  @p_value = min(@p_value, evidence.p_value_of(@plan, counts))
+  @counts = counts
+  @status()
+}

@@ -1,0 +1,71 @@
+import ./helpers { is_close, plan_of }
+
+fn even_split(rate: F64 = 0.001) -> Monitor { Monitor.new(plan_of([500_000, 500_000], rate)) }
+
+test "ordinary noise raises no alarm" {
+  var monitor = even_split()
+  expect monitor.check([0, 0]) == :watching
+  expect monitor.check([5_040, 4_960]) == :watching
+  expect monitor.check([500_900, 499_100]) == :watching
+  expect monitor.p_value == 1.0
+}
+
+test "a skew raises the alarm, which stays on when the counts even out" {
+  var monitor = even_split()
+  expect monitor.check([5_300, 4_700]) == :alarmed
+  lowest = monitor.p_value
+  expect is_close(lowest * 1e7, 2.57029431928715)
+
+  expect monitor.check([5_300, 5_300]) == :alarmed
+  expect monitor.p_value == lowest
+}
+
+test "the alarm needs a p-value below the rate, and not just equal to it" {
+  var probe = even_split()
+  _ = probe.check([5_200, 4_800])
+
+  var tied = even_split(probe.p_value), passed = even_split(probe.p_value.nextafter(1.0))
+  expect tied.check([5_200, 4_800]) == :watching
+  expect passed.check([5_200, 4_800]) == :alarmed
+}
+
+test "repeating a check adds no evidence" {
+  var monitor = even_split()
+  _ = monitor.check([5_150, 4_850])
+  first = monitor.p_value
+  for _ in 0..1000 { expect monitor.check([5_150, 4_850]) == :watching }
+  expect first < 1.0 and monitor.p_value == first
+}
+
+test "a check with one shrinking count changes nothing, though it would have raised the alarm" {
+  var monitor = even_split()
+  _ = monitor.check([100, 100])
+  expect monitor.check([9_000, 99]) fails :count_shrank(Shrinkage {
+    arm: "1",
+    previous: 100,
+    count: 99,
+  })
+
+  expect monitor.counts == [100, 100] and monitor.p_value == 1.0
+  expect monitor.check([101, 100]) == :watching
+}
+
+test "a negative count, or the wrong number of them, is rejected" {
+  var monitor = even_split()
+  expect monitor.check([-1, 0]) fails :count_shrank(Shrinkage { arm: "0", previous: 0, count: -1 })
+  expect monitor.check([]) fails :wrong_size(WrongSize { arms: 2, counts: 0 })
+  expect monitor.check([1, 2, 3]) fails :wrong_size(WrongSize { arms: 2, counts: 3 })
+}
+
+test "the largest counts are judged like any others" {
+  var even = even_split(), skewed = even_split(F64.smallest_normal())
+  expect even.check([Int.max_value(), Int.max_value() - 3_000_000_000]) == :watching
+  expect skewed.check([Int.max_value(), 0]) == :alarmed and skewed.p_value == 0.0
+}
+
+test "a rejected check says what was wrong" {
+  expect "{CheckError.wrong_size(WrongSize { arms: 2, counts: 3 })}"
+    == "expected a count for each of 2 arms, but got 3"
+  expect "{CheckError.count_shrank(Shrinkage { arm: "b", previous: 9, count: 7 })}"
+    == "arm b's count fell from 9 to 7"
+}

@@ -1,0 +1,57 @@
+// How often the alarm fires when it's checked after every user, which is the most that anyone can.
+import ./helpers { is_close, plan_of }
+import ./ratio_alarm { Monitor }
+
+// Works out the exact chance of an alarm between two arms, by following every order in which the
+// users could arrive. `intended` and `actual` are the first arm's shares.
+fn chance_of_alarm(intended: Int, actual: Int, rate: F64, users: Int) -> F64 {
+  plan = plan_of([intended, 1_000_000 - intended], rate)
+  to_first = F64(actual) / 1e6
+
+  // quiet[n] is the chance that the first arm has n users, and that no alarm has fired yet.
+  var quiet: List<F64> = [1.0], alarmed = 0.0
+  for total in 1..=users {
+    var next = List.filled(total + 1, 0.0)
+    for first, chance in quiet {
+      next[first] += chance * (1.0 - to_first)
+      next[first + 1] += chance * to_first
+    }
+
+    for first in 0..=total {
+      if next[first] == 0.0 { continue }
+      var monitor = Monitor.new(plan)
+      if monitor.check([first, total - first]) == :alarmed {
+        alarmed += next[first]
+        next[first] = 0.0
+      }
+    }
+
+    quiet = next
+  }
+
+  alarmed
+}
+
+// An alarm that never fired would meet the bound too, so each case also has the chance itself, as a
+// separate program worked it out from the textbook formula.
+test "a sound split's chance of an alarm is below the rate" {
+  (share, rate, reference) = each(
+    (500_000, 0.5, 0.213431521222),
+    (500_000, 0.05, 0.00416195826785),
+    (500_000, 0.001, 8.28028645761e-6),
+    (100_000, 0.5, 0.211921423085),
+    (100_000, 0.05, 0.00408626276054),
+    (100_000, 0.001, 7.98923476806e-6),
+    (1_000, 0.5, 0.228218151897),
+    (1_000, 0.05, 0.0012279396735),
+    (1_000, 0.001, 5.67414408969e-6),
+  )
+
+  chance = chance_of_alarm(share, share, rate, users: 2_000)
+  expect chance < rate
+  expect is_close(chance / reference, 1.0)
+}
+
+test "an even split that's really 60 to 40 is all but sure to be caught in 2,000 users" {
+  expect chance_of_alarm(500_000, 600_000, rate: 0.001, users: 2_000) > 0.999
+}

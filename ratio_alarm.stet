@@ -4,10 +4,12 @@ pub module
 
 must only panic explicitly
 
+import ./buckets
 import ./evidence
 import ./plan
 
 pub type Arm = plan.Arm
+pub type Bucket = buckets.Bucket
 pub type Plan = plan.Plan
 pub type PlanError = plan.PlanError
 
@@ -80,4 +82,43 @@ pub fn Monitor.check(edit self, counts: [Int]) -> Status fails CheckError {
   @p_value = min(@p_value, evidence.p_value_of(@plan, counts))
   @counts = counts
   @status()
+}
+
+// Only a Monitor can make one of these.
+pub type Assignment {
+  pub readonly arm: Text,
+  // The arm's position in the plan, and so in a check's counts.
+  pub readonly position: Size,
+}
+
+// The alarm has fired, so the user mustn't be put in the experiment.
+pub data Halted {}
+
+Halted is Shown {
+  fn text(self) -> Text {
+    "assignment has stopped, because the traffic split looks broken"
+  }
+}
+
+// Picks a user's arm, which is always the same for the same id and plan. It doesn't count them.
+pub fn Monitor.assign(self, user: Str) -> Assignment fails Halted {
+  claim fails == (@status() == :alarmed)
+  claim if succeeds { @is_assignment_for(buckets.bucket_of(@plan, user), result) }
+
+  @assign_bucket(buckets.bucket_of(@plan, user))
+}
+
+// Like `assign`, for a caller that has its own hash or random number, from 0 to 999_999.
+pub fn Monitor.assign_bucket(self, bucket: Bucket) -> Assignment fails Halted {
+  claim fails == (@status() == :alarmed)
+  claim if succeeds { @is_assignment_for(bucket, result) }
+
+  if @status() == :alarmed { fail Halted {} }
+  position = buckets.arm_at(@plan, bucket)
+  Assignment { arm: @plan.arms[position].name, position }
+}
+
+spec fn Monitor.is_assignment_for(self, bucket: Int, assignment: Assignment) -> Bool {
+  buckets.has_bucket(@plan, assignment.position, bucket)
+    and assignment.arm == @plan.arms[assignment.position].name
 }

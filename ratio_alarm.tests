@@ -69,3 +69,41 @@ test "a rejected check says what was wrong" {
   expect "{CheckError.count_shrank(Shrinkage { arm: "b", previous: 9, count: 7 })}"
     == "arm b's count fell from 9 to 7"
 }
+
+test "arms take their buckets in the plan's order" {
+  monitor = even_split()
+  expect monitor.assign_bucket(499_999) == Assignment { arm: "0", position: 0 }
+  expect monitor.assign_bucket(500_000) == Assignment { arm: "1", position: 1 }
+}
+
+test "a user keeps their arm until the alarm, and then nobody is assigned" (
+  user: Text,
+  bucket: Bucket,
+) {
+  var monitor = even_split()
+  first = monitor.assign(user)
+  _ = monitor.check([5_150, 4_850])
+  expect monitor.assign(user) == first
+
+  for counts in [[6_000, 5_000], [6_000, 6_000]] {
+    _ = monitor.check(counts)
+    expect monitor.assign(user) fails Halted {}
+    expect monitor.assign_bucket(bucket) fails Halted {}
+  }
+}
+
+test "the package's own split raises no alarm, until one arm loses a tenth of its users" {
+  var monitor = Monitor.new(plan_of([100_000, 300_000, 600_000])), counts = [0, 0, 0]
+  for id in 0..100_000 {
+    counts[monitor.assign("{id}").position] += 1
+    expect monitor.check(counts) == :watching
+  }
+
+  for id in 100_000..150_000 {
+    assignment = monitor.assign("{id}") catch _ { break }
+    if assignment.position != 1 or id % 10 != 0 { counts[assignment.position] += 1 }
+    _ = monitor.check(counts)
+  }
+
+  expect monitor.status() == :alarmed
+}

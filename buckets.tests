@@ -1,0 +1,32 @@
+import ./helpers { arms_of, plan_of }
+
+fn even_plan(name: Str) -> Plan { Plan.new(name, arms_of([500_000, 500_000]), 0.001) }
+fn bucket_in(experiment: Str, user: Str) -> Int { bucket_of(even_plan(experiment), user) }
+
+// The answers are from the xxHash project's own library.
+test bucket_in {
+  "checkout", "ann"                                  => 260_829
+  "checkout", "bo"                                   => 810_408
+  "search", "ann"                                    => 696_589
+  "checkout", ""                                     => 516_748
+  "checkout", "6f1c2a9e-8d4b-4c55-9a37-0e5d7b21c3f8" => 433_545
+}
+
+test "each arm has exactly its share of the buckets" {
+  plan = plan_of([1, 333_333, 666_665, 1])
+  var buckets = List.filled(4, 0)
+  for bucket in 0..1_000_000 { buckets[arm_at(plan, bucket)] += 1 }
+  expect buckets == [1, 333_333, 666_665, 1]
+}
+
+test "two experiments split consecutive ids evenly, and independently of each other" {
+  one = even_plan("banner-1")
+  other = even_plan("banner-2")
+  var pairs = List.filled(4, 0)
+  for id in 0..100_000 {
+    pairs[2 * arm_at(one, bucket_of(one, "{id}")) + arm_at(other, bucket_of(other, "{id}"))] += 1
+  }
+
+  // The standard deviation is 137.
+  expect pairs.all(count => (count - 25_000).abs() < 500)
+}

@@ -13,7 +13,10 @@ pub type Bucket = buckets.Bucket
 pub type Plan = plan.Plan
 pub type PlanError = plan.PlanError
 
-pub type Status = watching | alarmed
+pub type Status =
+  | watching    // No alarm has fired.
+  | alarmed     // Assignment is refused.
+  | overridden  // The alarm fired, and an operator has resumed assignment.
 
 // The state of one experiment. It's unique so that nobody can keep a copy from before the alarm,
 // and go on with that.
@@ -23,24 +26,30 @@ pub unique type Monitor {
   pub readonly counts: List<Int>,
   // The lowest p-value of any check so far.
   pub readonly p_value: F64,
+  // What the operator said was the alarm's harmless cause.
+  pub readonly override_reason: Text?,
 }
   claim @counts.size == @plan.arms.size
   claim every count in @counts { count >= 0 }
   claim 0.0 <= @p_value <= 1.0
+  claim if @override_reason is not none { @p_value < @plan.false_alarm_rate }
   claim every method { @p_value <= old @p_value and identical(@plan, old @plan) }
+  claim every method except [override_alarm] { @override_reason == old @override_reason }
 
 pub fn Monitor.new(take plan: Plan) -> Monitor {
   claim identical(result.plan, old plan) and result.counts.all(count => count == 0)
   claim result.p_value == 1.0 and result.status() == :watching
 
   counts = List.filled(plan.arms.size, 0)
-  Monitor { plan, counts, p_value: 1.0 }
+  Monitor { plan, counts, p_value: 1.0, override_reason: none }
 }
 
 pub fn Monitor.status(self) -> Status {
   claim (result == :watching) == (@p_value >= @plan.false_alarm_rate)
+  claim (result == :overridden) == (@override_reason is not none)
 
-  if @p_value < @plan.false_alarm_rate { :alarmed } else { :watching }
+  if @p_value >= @plan.false_alarm_rate { return :watching }
+  if @override_reason is none { :alarmed } else { :overridden }
 }
 
 pub data WrongSize { arms: Size, counts: Size }
@@ -84,11 +93,13 @@ pub fn Monitor.check(edit self, counts: [Int]) -> Status fails CheckError {
   @status()
 }
 
-// Only a Monitor can make one of these.
+// Only a Monitor can make one of these, and nobody can change its tag.
 pub type Assignment {
   pub readonly arm: Text,
   // The arm's position in the plan, and so in a check's counts.
   pub readonly position: Size,
+  // Whether it was made after an override. Log this with the arm, so that an analysis can tell.
+  pub readonly is_after_override: Bool,
 }
 
 // The alarm has fired, so the user mustn't be put in the experiment.
@@ -115,10 +126,39 @@ pub fn Monitor.assign_bucket(self, bucket: Bucket) -> Assignment fails Halted {
 
   if @status() == :alarmed { fail Halted {} }
   position = buckets.arm_at(@plan, bucket)
-  Assignment { arm: @plan.arms[position].name, position }
+  is_after_override = @status() == :overridden
+  Assignment { arm: @plan.arms[position].name, position, is_after_override }
 }
 
 spec fn Monitor.is_assignment_for(self, bucket: Int, assignment: Assignment) -> Bool {
   buckets.has_bucket(@plan, assignment.position, bucket)
     and assignment.arm == @plan.arms[assignment.position].name
+    and assignment.is_after_override == (@override_reason is not none)
+}
+
+pub type OverrideError = no_alarm | already_overridden
+
+OverrideError is Shown {
+  fn text(self) -> Text {
+    match self {
+      :no_alarm => "there is no alarm to override"
+      :already_overridden => "the alarm has already been overridden"
+    }
+  }
+}
+
+// Resumes assignment, for an operator who has found that the alarm's cause is harmless. It fails
+// before the alarm, so that it can't be used to switch the alarm off in advance.
+pub restricted fn Monitor.override_alarm(edit self, reason: Str) fails OverrideError {
+  weakens "Users are assigned although the split looks broken, and no later check will stop that."
+
+  claim succeeds == ((old self).status() == :alarmed)
+  claim if succeeds { @override_reason == reason } else { identical(self, old self) }
+  claim @counts == old @counts and @p_value == old @p_value
+
+  match @status() {
+    :watching => fail :no_alarm
+    :alarmed => @override_reason = reason
+    :overridden => fail :already_overridden
+  }
 }

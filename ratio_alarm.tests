@@ -72,8 +72,10 @@ test "a rejected check says what was wrong" {
 
 test "arms take their buckets in the plan's order" {
   monitor = even_split()
-  expect monitor.assign_bucket(499_999) == Assignment { arm: "0", position: 0 }
-  expect monitor.assign_bucket(500_000) == Assignment { arm: "1", position: 1 }
+  expect monitor.assign_bucket(499_999)
+    == Assignment { arm: "0", position: 0, is_after_override: false }
+  expect monitor.assign_bucket(500_000)
+    == Assignment { arm: "1", position: 1, is_after_override: false }
 }
 
 test "a user keeps their arm until the alarm, and then nobody is assigned" (
@@ -106,4 +108,42 @@ test "the package's own split raises no alarm, until one arm loses a tenth of it
   }
 
   expect monitor.status() == :alarmed
+}
+
+test "an override resumes assignment to the same arms, with a tag" (user: Text, bucket: Bucket) {
+  var monitor = even_split()
+  before = monitor.assign(user)
+  _ = monitor.check([6_000, 5_000])
+  monitor.override_alarm("a crawler")
+
+  expect not before.is_after_override
+  expect monitor.assign(user) == Assignment { ..before, is_after_override: true }
+  expect monitor.assign_bucket(bucket).is_after_override
+}
+
+test "checks go on after an override, and neither stop assignment nor clear the tag" {
+  var monitor = even_split()
+  _ = monitor.check([6_000, 5_000])
+  at_alarm = monitor.p_value
+  monitor.override_alarm("a crawler")
+
+  expect monitor.check([6_000, 6_000]) == :overridden and monitor.p_value == at_alarm
+  expect monitor.check([9_000, 6_000]) == :overridden and monitor.p_value < at_alarm
+  expect monitor.check([9_000, 5_999]) fails :count_shrank(_)
+  expect monitor.assign("ann").is_after_override
+}
+
+test "the alarm can't be overridden in advance" {
+  var monitor = even_split()
+  expect monitor.override_alarm("just in case") fails :no_alarm
+  expect monitor.check([6_000, 5_000]) == :alarmed
+  expect monitor.assign("ann") fails Halted {}
+}
+
+test "a second override doesn't replace the first one's reason" {
+  var monitor = even_split()
+  _ = monitor.check([6_000, 5_000])
+  monitor.override_alarm("a crawler")
+  expect monitor.override_alarm("no idea") fails :already_overridden
+  expect monitor.override_reason == "a crawler"
 }

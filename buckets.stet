@@ -19,7 +19,7 @@ pub fn arm_at(plan: Plan, bucket: Bucket) -> Int {
   while left >= plan.arms[at].share {
     invariant 0 <= at < plan.arms.size
     invariant left >= 0 and left == bucket - first_bucket(plan, at)
-    decreases left
+    decreases plan.arms.size - at
 
     left -= plan.arms[at].share
     at += 1

@@ -1,0 +1,62 @@
+#!/bin/sh
+# Builds small programs that import the package, to show what its users can and can't do.
+set -e
+
+package=$PWD
+app=$(mktemp -d)
+trap 'rm -rf "$app"' EXIT
+cd "$app"
+mkdir src
+cp "$package/package.stet" .
+stet add "$package" acme/ratio_alarm > log 2>&1 || { cat log; exit 1; }
+cp package.stet unlimited
+
+# Builds a program with the line $1 in its limits, which runs the code $2 once its alarm has fired.
+build() {
+  cp unlimited package.stet
+  if [ -n "$1" ]; then printf 'limits\n  %s\n' "$1" >> package.stet; fi
+  cat > src/main.stet <<END
+import acme/ratio_alarm { Arm, Monitor, Plan }
+
+fn main() {
+  arms = [Arm { name: "a", share: 500_000 }, Arm { name: "b", share: 500_000 }]
+  var monitor = Monitor.new(Plan.new("checkout", arms, 0.001))
+  _ = monitor.check([6_000, 5_000])
+  $2
+  assignment = monitor.assign("ann") catch halted {
+    Console.print("{halted}")
+    return
+  }
+
+  Console.print("{assignment.arm} {assignment.is_after_override}")
+}
+END
+  stet build src/main.stet --dev -o program > log 2>&1
+}
+
+prints() {
+  build "$2" "$3" || { cat log; exit 1; }
+  output=$(./program)
+  [ "$output" = "$1" ] || { echo "expected '$1', but got '$output'"; exit 1; }
+}
+
+is_refused() {
+  if build "$2" "$3"; then echo "this was built: $3"; exit 1; fi
+  grep -q "^src/main.stet:.*error: $1" log || { cat log; exit 1; }
+}
+
+override='monitor.override_alarm("a crawler")'
+ban='nobody may use acme/ratio_alarm.Monitor.override_alarm'
+
+prints 'a true' '' "$override"
+prints 'assignment has stopped, because the traffic split looks broken' "$ban" ''
+is_refused over-limits "$ban" "$override"
+is_refused over-limits 'nobody may use other opt-outs' "$override"
+
+# None of these ways around the ban or the tag can be written.
+is_refused private-field "$ban" 'monitor.override_reason = "a crawler"'
+is_refused private-field "$ban" 'monitor.p_value = 1.0'
+is_refused private-field "$ban" 'monitor.plan.false_alarm_rate = 1e-300'
+is_refused private-field "$ban" 'monitor = Monitor { ..monitor, override_reason: "a crawler" }'
+is_refused unmet-trait "$ban" '_ = copy monitor'
+is_refused private-field '' 'var tagged = monitor.assign("bo"); tagged.is_after_override = false'

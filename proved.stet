@@ -1,0 +1,52 @@
+// The rules over a whole run, proved for any calls in any order. The package's users can't import
+// this file.
+import ./ratio_alarm { Assignment, Bucket, Monitor }
+
+pub type Call = check(List<Int>) | assign(Text) | assign_bucket(Bucket) | override_alarm(Text)
+
+// Makes the calls, carrying on past any that fail, and returns the assignments that were made.
+pub fn run(edit monitor: Monitor, calls: [Call]) -> List<Assignment> {
+  spec had_fired = (old monitor).status() != :watching
+  spec was_halted = (old monitor).status() == :alarmed
+  spec was_overridden = (old monitor).status() == :overridden
+
+  // The p-value never rises, and the alarm never clears.
+  claim monitor.p_value <= old monitor.p_value
+  claim if had_fired { monitor.status() != :watching }
+
+  // Nobody lands in a broken experiment unless there's an override, and nobody does so untagged.
+  claim if was_halted and not has_override(calls) { result.is_empty() }
+  claim if had_fired {
+    every made in result { made.is_after_override }
+  }
+
+  // Without an override, nothing is tagged.
+  claim if not was_overridden and not has_override(calls) {
+    every made in result { not made.is_after_override }
+  }
+
+  var assignments = List<Assignment>()
+  for call in calls {
+    invariant monitor.p_value <= old monitor.p_value and identical(monitor.plan, old monitor.plan)
+    invariant if had_fired {
+      every made in assignments { made.is_after_override }
+    }
+
+    invariant if not was_overridden and not has_override(calls) {
+      monitor.override_reason is none and every made in assignments { not made.is_after_override }
+    }
+
+    match call {
+      :check(counts) => _ = monitor.check(counts) catch _ { continue }
+      :assign(user) => assignments.push(monitor.assign(user) catch _ { continue })
+      :assign_bucket(bucket) => assignments.push(monitor.assign_bucket(bucket) catch _ { continue })
+      :override_alarm(reason) => monitor.override_alarm(reason) catch _ { continue }
+    }
+  }
+
+  assignments
+}
+
+spec fn has_override(calls: [Call]) -> Bool {
+  any call in calls { call is :override_alarm(_) }
+}

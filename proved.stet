@@ -50,3 +50,11 @@ pub fn run(edit monitor: Monitor, calls: [Call]) -> List<Assignment> {
 spec fn has_override(calls: [Call]) -> Bool {
   any call in calls { call is :override_alarm(_) }
 }
+
+// A restart loses neither the counts nor the alarm, and doesn't raise the p-value.
+pub fn restart(monitor: Monitor) -> Monitor {
+  claim succeeds and result.counts == monitor.counts and result.p_value <= monitor.p_value
+  claim if succeeds and monitor.status() != :watching { result.status() == :alarmed }
+
+  Monitor.restore(monitor.plan, monitor.checkpoint())
+}

@@ -4,6 +4,7 @@ pub module
 
 must only panic explicitly
 
+import json { Json }
 import ./buckets
 import ./evidence
 import ./plan
@@ -26,12 +27,17 @@ pub unique type Monitor {
   pub readonly counts: List<Int>,
   // The lowest p-value of any check so far.
   pub readonly p_value: F64,
+  // The counts that gave that p-value. After an alarm, these show which arm was off.
+  pub readonly worst_counts: List<Int>,
   // What the operator said was the alarm's harmless cause.
   pub readonly override_reason: Text?,
 }
   claim @counts.size == @plan.arms.size
   claim every count in @counts { count >= 0 }
+  claim @worst_counts.size == @counts.size
+  claim every at, count in @worst_counts { 0 <= count <= @counts[at] }
   claim 0.0 <= @p_value <= 1.0
+  claim @p_value == 1.0 or @p_value == evidence.p_value_of(@plan, @worst_counts)
   claim if @override_reason is not none { @p_value < @plan.false_alarm_rate }
   claim every method { @p_value <= old @p_value and identical(@plan, old @plan) }
   claim every method except [override_alarm] { @override_reason == old @override_reason }
@@ -41,7 +47,7 @@ pub fn Monitor.new(take plan: Plan) -> Monitor {
   claim result.p_value == 1.0 and result.status() == :watching
 
   counts = List.filled(plan.arms.size, 0)
-  Monitor { plan, counts, p_value: 1.0, override_reason: none }
+  Monitor { plan, counts, p_value: 1.0, worst_counts: counts, override_reason: none }
 }
 
 pub fn Monitor.status(self) -> Status {
@@ -88,9 +94,37 @@ pub fn Monitor.check(edit self, counts: [Int]) -> Status fails CheckError {
     }
   }
 
-  @p_value = min(@p_value, evidence.p_value_of(@plan, counts))
+  p_value = evidence.p_value_of(@plan, counts)
+  if p_value < @p_value {
+    @p_value = p_value
+    @worst_counts = counts
+  }
+
   @counts = counts
   @status()
+}
+
+// What a Monitor needs in order to carry on after a restart. It leaves out the override on purpose,
+// or a program whose limits forbid that could get one by writing a checkpoint.
+pub data Checkpoint { worst_counts: List<Int>, counts: List<Int> }
+
+pub Checkpoint is Json
+
+pub fn Monitor.checkpoint(self) -> Checkpoint {
+  Checkpoint { worst_counts: @worst_counts, counts: @counts }
+}
+
+// Rebuilds a Monitor from its checkpoint and the same plan. If it had been overridden, it's
+// `:alarmed` again.
+pub fn Monitor.restore(take plan: Plan, checkpoint: Checkpoint) -> Monitor fails CheckError {
+  claim if succeeds {
+    result.counts == checkpoint.counts and result.status() != :overridden
+  }
+
+  var monitor = Monitor.new(plan)
+  _ = monitor.check(checkpoint.worst_counts)
+  _ = monitor.check(checkpoint.counts)
+  monitor
 }
 
 // Only a Monitor can make one of these, and nobody can change its tag.

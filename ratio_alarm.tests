@@ -1,3 +1,4 @@
+import json
 import ./helpers { is_close, plan_of }
 
 fn even_split(rate: F64 = 0.001) -> Monitor { Monitor.new(plan_of([500_000, 500_000], rate)) }
@@ -146,4 +147,37 @@ test "a second override doesn't replace the first one's reason" {
   monitor.override_alarm("a crawler")
   expect monitor.override_alarm("no idea") fails :already_overridden
   expect monitor.override_reason == "a crawler"
+}
+
+test "an alarm survives a restart, even if the counts have evened out since" {
+  var monitor = even_split()
+  _ = monitor.check([5_300, 4_700])
+  _ = monitor.check([5_300, 5_300])
+  saved = json.encode(monitor.checkpoint())
+  expect saved == `{"worst_counts":[5300,4700],"counts":[5300,5300]}`
+
+  var restored = Monitor.restore(monitor.plan, json.decode<Checkpoint>(saved))
+  expect restored.p_value == monitor.p_value
+  expect restored.assign("ann") fails Halted {}
+  expect restored.check([5_300, 5_299]) fails :count_shrank(_)
+}
+
+test "an override has to be made again after a restart" {
+  var monitor = even_split()
+  _ = monitor.check([6_000, 5_000])
+  monitor.override_alarm("a crawler")
+
+  var restored = Monitor.restore(monitor.plan, monitor.checkpoint())
+  expect restored.assign("ann") fails Halted {}
+  restored.override_alarm("a crawler")
+  expect restored.assign("ann").is_after_override
+}
+
+test "a checkpoint that no run of this plan could have made is rejected" {
+  plan = plan_of([500_000, 500_000])
+  expect Monitor.restore(plan, Checkpoint { worst_counts: [1], counts: [1] }) fails :wrong_size(_)
+  expect Monitor.restore(plan, Checkpoint {
+    worst_counts: [9, 1],
+    counts: [8, 8],
+  }) fails :count_shrank(_)
 }

@@ -1,0 +1,85 @@
+// Whole runs of a Monitor, by one caller and by several at once.
+import cores
+import ./helpers { plan_of }
+import ./ratio_alarm { Bucket, Monitor, Status }
+
+// Each arm's count moves by one of these, so a few checks can shrink it or raise the alarm.
+type Move = Int where -3 <= it <= 150
+type Step = check(Move, Move) | assign(Bucket) | override_alarm | restart
+
+// The textbook formula for a split of 30 to 70, which is accurate enough at these counts.
+fn textbook_p_value(a: Int, b: Int) -> F64 {
+  mixture = log_beta(300.0 + F64(a), 700.0 + F64(b)) - log_beta(300.0, 700.0)
+  (F64(a) * 0.3.ln() + F64(b) * 0.7.ln() - mixture).exp()
+}
+
+fn log_beta(a: F64, b: F64) -> F64 { a.ln_gamma() + b.ln_gamma() - (a + b).ln_gamma() }
+
+test "a Monitor agrees with a plain model of the spec" (steps: List<Step>) {
+  var monitor = Monitor.new(plan_of([300_000, 700_000], 0.01))
+  var a = 0, b = 0, p_value = 1.0, status = Status.watching
+  for step in steps {
+    match step {
+      :check(more_a, more_b) if more_a < 0 or more_b < 0 => {
+        expect monitor.check([a + more_a, b + more_b]) fails :count_shrank(_)
+      }
+      :check(more_a, more_b) => {
+        a += more_a
+        b += more_b
+        p_value = min(p_value, textbook_p_value(a, b))
+        if status == :watching and p_value < 0.01 { status = :alarmed }
+        expect monitor.check([a, b]) == status
+      }
+      :assign(bucket) if status == :alarmed => { expect monitor.assign_bucket(bucket) fails _ }
+      :assign(bucket) => {
+        assignment = monitor.assign_bucket(bucket)
+        expect assignment.arm == if bucket < 300_000 { "0" } else { "1" }
+        expect assignment.is_after_override == (status == :overridden)
+      }
+      :override_alarm if status == :alarmed => {
+        monitor.override_alarm("a crawler")
+        status = :overridden
+      }
+      :override_alarm => { expect monitor.override_alarm("a crawler") fails _ }
+      :restart => {
+        monitor = Monitor.restore(monitor.plan, monitor.checkpoint())
+        if status == :overridden { status = :alarmed }
+      }
+    }
+
+    expect monitor.counts == [a, b] and monitor.status() == status
+    expect (monitor.p_value - p_value).abs() <= p_value * 1e-9 + 1e-300
+  }
+}
+
+// This is how a server's requests and its checker can share one Monitor.
+locked port Experiment = Monitor { check, assign, status }
+
+type Outcome = assigned | refused | accepted | stale
+
+fn assign_user() -> Outcome {
+  _ = Experiment.assign("ann") catch _ { return :refused }
+  :assigned
+}
+
+fn send_counts(counts: [Int]) -> Outcome {
+  _ = Experiment.check(counts) catch _ { return :stale }
+  :accepted
+}
+
+test "checks that race with each other and with assignments can't lose the alarm" {
+  simulate(only: [], () => {
+    with Experiment = Monitor.new(plan_of([500_000, 500_000])) {
+      outcomes = cores.map([0, 1, 2], caller => match caller {
+        0 => (send_counts([6_000, 5_000]), assign_user())
+        1 => (send_counts([5_000, 5_000]), assign_user())
+        else => (assign_user(), assign_user())
+      })
+
+      expect outcomes[0] == (:accepted, :refused)
+      expect outcomes[1] is (:accepted, :assigned | :refused) | (:stale, :refused)
+      expect outcomes[2] is (:assigned, :assigned | :refused) | (:refused, :refused)
+      expect Experiment.status() == :alarmed
+    }
+  })
+}

@@ -2,6 +2,7 @@
 ## Open questions
 - **Can the alarm fire again after an override?** The spec lifts the refusal once "the override has been used", and the p-value can't rise, so here it can't. Checks go on, but a second, harmful fault won't stop an overridden experiment.
 - **Who picks a user's arm?** The spec has the package refuse and tag assignments, but take its counts from the caller. Here the package picks the arm and doesn't count it, since a broken split usually shows only in what was logged downstream.
+- **Should an override outlast a restart?** Here it doesn't: a restored monitor refuses again until the override is repeated. Otherwise a program that's forbidden the override could get it by writing its own checkpoint.
 
 ## Rules that must always hold
 1. The p-value that I'm shown never rises from one check to the next.
@@ -11,3 +12,11 @@
 5. Every assignment made after an override says so, and no other does.
 6. If my limits forbid the override, a program that uses it doesn't build.
 7. Every arm's share is positive, the shares add up to exactly 1,000,000 parts, and each arm is given exactly its share.
+
+## Other rules
+- A user's bucket is the XXH64 of their id, seeded with the XXH64 of the plan's name, modulo 1,000,000. Arms take consecutive buckets in the plan's order. Changing either would move users in running experiments.
+- Counts start at zero, so a negative count is rejected as one that shrank.
+- A second override fails, and the first one's reason is kept in `override_reason`. Any text will do as a reason.
+- Checks go on after the alarm and after an override, and can still lower the p-value.
+- A plan may have a single arm, which never raises the alarm.
+- A p-value that's too small for a float is reported as 0.

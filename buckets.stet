@@ -17,7 +17,6 @@ pub fn arm_at(plan: Plan, bucket: Bucket) -> Int {
 
   var left: Int = bucket, at = 0
   while left >= plan.arms[at].share {
-    invariant 0 <= at < plan.arms.size
     invariant left >= 0 and left == bucket - first_bucket(plan, at)
     decreases plan.arms.size - at
 

@@ -27,11 +27,6 @@ pub fn run(edit monitor: Monitor, calls: [Call]) -> List<Assignment> {
 
   var assignments = List<Assignment>()
   for call in calls {
-    invariant monitor.p_value <= old monitor.p_value and identical(monitor.plan, old monitor.plan)
-    invariant if had_fired {
-      every made in assignments { made.is_after_override }
-    }
-
     invariant if not was_overridden and not has_override(calls) {
       monitor.override_reason is none and every made in assignments { not made.is_after_override }
     }

@@ -3,6 +3,7 @@
 - **Can the alarm fire again after an override?** The spec lifts the refusal once "the override has been used", and the p-value can't rise, so here it can't. Checks go on, but a second, harmful fault won't stop an overridden experiment.
 - **Who picks a user's arm?** The spec has the package refuse and tag assignments, but take its counts from the caller. Here the package picks the arm and doesn't count it, since a broken split usually shows only in what was logged downstream.
 - **Should an override outlast a restart?** Here it doesn't: a restored monitor refuses again until the override is repeated. Otherwise a program that's forbidden the override could get it by writing its own checkpoint.
+- **May a plan change at a restart?** Here it may not, even before an alarm, since a rate or shares chosen after seeing the counts void the false-alarm rate. For the same reason an older checkpoint, which doesn't name its plan, isn't read.
 
 ## Rules that must always hold
 1. The p-value that I'm shown never rises from one check to the next.
@@ -12,6 +13,7 @@
 5. Every assignment made after an override says so, and no other does.
 6. If my limits forbid the override, a program that uses it doesn't build.
 7. Every arm's share is positive, the shares add up to exactly 1,000,000 parts, and each arm is given exactly its share.
+8. A restart from my latest checkpoint neither clears an alarm nor raises one. A checkpoint is refused under any plan but its own.
 
 ## Other rules
 - A user's bucket is the XXH64 of their id, seeded with the XXH64 of the plan's name, modulo 1,000,000. Arms take consecutive buckets in the plan's order. Changing either would move users in running experiments.

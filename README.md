@@ -32,9 +32,11 @@ demo/main.stet follows an experiment from a logging bug to the alarm and an over
 | `monitor.assign(user)` | Returns the user's `arm`, its `position` and the tag `is_after_override`. It fails with `Halted` after the alarm. |
 | `monitor.assign_bucket(bucket)` | The same, for your own hash or random number from 0 to 999,999. |
 | `monitor.override_alarm(reason)` | Resumes assignment after the alarm. |
-| `monitor.checkpoint()`, `Monitor.restore(plan, checkpoint)` | Carry a monitor over a restart. A new monitor knows of no alarm, so save the checkpoint, which can be written as JSON, after each check. |
+| `monitor.checkpoint()`, `Monitor.restore(plan, checkpoint)` | Carry a monitor over a restart. A new monitor knows of no alarm, so save the checkpoint, which can be written as JSON, after each check. `restore` fails with `WrongPlan` unless the plan's name, arms and rate are those that it was saved under. |
 
 **Count each user once.** The false-alarm rate holds for users who were assigned independently, so counting page views or repeat visits will raise the alarm on a sound split. Read all the arms' counts as of the same moment, too.
+
+**Don't answer a failed `restore` with a new monitor,** which would forget the alarm. To change a plan, start a new experiment, with its own name and counts. An older checkpoint that holds only counts can't be read until you add its plan's `name`, `arms` and `false_alarm_rate`.
 
 ## Overriding the alarm
 An operator who has found a harmless cause can call `monitor.override_alarm("a crawler reloaded the old page")`. Assignment then resumes for the rest of that monitor's life, and each one has `is_after_override` set. Log that with the arm.

@@ -106,20 +106,51 @@ pub fn Monitor.check(edit self, counts: [Int]) -> Status fails CheckError {
 
 // What a Monitor needs in order to carry on after a restart. It leaves out the override on purpose,
 // or a program whose limits forbid that could get one by writing a checkpoint.
-pub data Checkpoint { worst_counts: List<Int>, counts: List<Int> }
+pub data Checkpoint {
+  // The plan that the counts were judged by. Under another, the same counts might raise no alarm.
+  name: Text,
+  arms: List<Arm>,
+  false_alarm_rate: F64,
+  worst_counts: List<Int>,
+  counts: List<Int>,
+}
 
 pub Checkpoint is Json
 
 pub fn Monitor.checkpoint(self) -> Checkpoint {
-  Checkpoint { worst_counts: @worst_counts, counts: @counts }
+  Checkpoint {
+    name: @plan.name,
+    arms: @plan.arms,
+    false_alarm_rate: @plan.false_alarm_rate,
+    worst_counts: @worst_counts,
+    counts: @counts,
+  }
+}
+
+// How a plan differs from the one that a checkpoint was saved under.
+pub type WrongPlan = other_name | other_arms | other_rate
+
+WrongPlan is Shown {
+  fn text(self) -> Text {
+    match self {
+      :other_name => "the checkpoint is another experiment's"
+      :other_arms => "the checkpoint was saved with other arms or shares"
+      :other_rate => "the checkpoint was saved with another false-alarm rate"
+    }
+  }
 }
 
 // Rebuilds a Monitor from its checkpoint and the same plan. If it had been overridden, it's
 // `:alarmed` again.
-pub fn Monitor.restore(take plan: Plan, checkpoint: Checkpoint) -> Monitor fails CheckError {
+pub fn Monitor.restore(take plan: Plan, checkpoint: Checkpoint) -> Monitor
+    fails WrongPlan | CheckError {
   claim if succeeds {
     result.counts == checkpoint.counts and result.status() != :overridden
   }
+
+  if plan.name != checkpoint.name { fail WrongPlan.other_name }
+  if plan.arms != checkpoint.arms { fail WrongPlan.other_arms }
+  if plan.false_alarm_rate != checkpoint.false_alarm_rate { fail WrongPlan.other_rate }
 
   var monitor = Monitor.new(plan)
   _ = monitor.check(checkpoint.worst_counts)

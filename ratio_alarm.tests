@@ -1,5 +1,5 @@
 import json
-import ./helpers { is_close, plan_of }
+import ./helpers { arms_of, is_close, plan_of }
 
 fn even_split(rate: F64 = 0.001) -> Monitor { Monitor.new(plan_of([500_000, 500_000], rate)) }
 
@@ -154,7 +154,9 @@ test "an alarm survives a restart, even if the counts have evened out since" {
   _ = monitor.check([5_300, 4_700])
   _ = monitor.check([5_300, 5_300])
   saved = json.encode(monitor.checkpoint())
-  expect saved == `{"worst_counts":[5300,4700],"counts":[5300,5300]}`
+  expect saved
+    == `{"name":"test","arms":[{"name":"0","share":500000},{"name":"1","share":500000}],`
+      + `"false_alarm_rate":0.001,"worst_counts":[5300,4700],"counts":[5300,5300]}`
 
   var restored = Monitor.restore(monitor.plan, json.decode<Checkpoint>(saved))
   expect restored.p_value == monitor.p_value
@@ -174,10 +176,38 @@ test "an override has to be made again after a restart" {
 }
 
 test "a checkpoint that no run of this plan could have made is rejected" {
-  plan = plan_of([500_000, 500_000])
-  expect Monitor.restore(plan, Checkpoint { worst_counts: [1], counts: [1] }) fails :wrong_size(_)
-  expect Monitor.restore(plan, Checkpoint {
-    worst_counts: [9, 1],
-    counts: [8, 8],
-  }) fails :count_shrank(_)
+  monitor = even_split()
+  too_few = Checkpoint { ..monitor.checkpoint(), worst_counts: [1], counts: [1] }
+  shrunk = Checkpoint { ..monitor.checkpoint(), worst_counts: [9, 1], counts: [8, 8] }
+  expect Monitor.restore(monitor.plan, too_few) fails CheckError.wrong_size(_)
+  expect Monitor.restore(monitor.plan, shrunk) fails CheckError.count_shrank(_)
+}
+
+test "a checkpoint is refused under any plan but its own, with or without an alarm" {
+  var monitor = even_split()
+  _ = monitor.check(each([5_300, 4_700], [5_150, 4_850]))
+  arms = monitor.plan.arms
+  (plan, difference) = each(
+    (Plan.new("test", arms, 1e-9), WrongPlan.other_rate),
+    (Plan.new("test", arms, 0.5), WrongPlan.other_rate),
+    (Plan.new("test", arms, 0.001.nextafter(0.0)), WrongPlan.other_rate),
+    (Plan.new("test", arms_of([530_000, 470_000]), 0.001), WrongPlan.other_arms),
+    (Plan.new("test", arms_of([500_000, 250_000, 250_000]), 0.001), WrongPlan.other_arms),
+    (Plan.new("test", arms.reversed(), 0.001), WrongPlan.other_arms),
+    (Plan.new("search", arms, 0.001), WrongPlan.other_name),
+  )
+
+  expect Monitor.restore(plan, monitor.checkpoint()) fails WrongPlan(found) and found == difference
+}
+
+test "a checkpoint that doesn't name its plan can't be read" {
+  expect json.decode<Checkpoint>(`{"worst_counts":[5300,4700],"counts":[5300,4700]}`) fails _
+}
+
+test "a refused plan says what differs" {
+  expect WrongPlan.all.map(difference => "{difference}") == [
+    "the checkpoint is another experiment's",
+    "the checkpoint was saved with other arms or shares",
+    "the checkpoint was saved with another false-alarm rate",
+  ]
 }

@@ -19,6 +19,10 @@ pub fn p_value_of(plan: Plan, counts: [Int]) -> F64 {
   proved require every count in counts { count >= 0 }
 
   claim 0.0 <= result <= 1.0
+  claim if counts.all(count => count == 0) { result == 1.0 }
+
+  // The formula gives this too, but a proof can't follow its logarithms.
+  if counts.all(count => count == 0) { return 1.0 }
 
   odds = (-log_evidence(plan, counts)).exp()
 

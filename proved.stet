@@ -1,6 +1,7 @@
 // The rules over a whole run, proved for any calls in any order. The package's users can't import
 // this file.
-import ./ratio_alarm { Assignment, Bucket, Monitor }
+import json
+import ./ratio_alarm { Assignment, Bucket, Checkpoint, Monitor, Plan }
 
 pub type Call = check(List<Int>) | assign(Text) | assign_bucket(Bucket) | override_alarm(Text)
 
@@ -46,10 +47,28 @@ spec fn has_override(calls: [Call]) -> Bool {
   any call in calls { call is :override_alarm(_) }
 }
 
-// A restart loses neither the counts nor the alarm, and doesn't raise the p-value.
-pub fn restart(monitor: Monitor) -> Monitor {
-  claim succeeds and result.counts == monitor.counts and result.p_value <= monitor.p_value
-  claim if succeeds and monitor.status() != :watching { result.status() == :alarmed }
+// Saves a monitor's checkpoint as JSON, reads it back, and restores it under any plan.
+pub fn restart(monitor: Monitor, plan: Plan) -> Monitor {
+  // It works with the monitor's own plan, and with no other.
+  claim succeeds == (plan == monitor.plan)
 
-  Monitor.restore(monitor.plan, monitor.checkpoint())
+  // Nothing changes, except that an override is forgotten.
+  claim if succeeds {
+    result.plan == monitor.plan
+      and result.counts == monitor.counts
+      and result.p_value == monitor.p_value
+      and result.worst_counts == monitor.worst_counts
+  }
+
+  // It neither clears an alarm nor raises one.
+  claim if succeeds {
+    result.status() == if monitor.status() == :watching { :watching } else { :alarmed }
+  }
+
+  saved = json.encode(monitor.checkpoint())
+  checkpoint = json.decode<Checkpoint>(saved)
+  prove identical(checkpoint, monitor.checkpoint())
+  restored = Monitor.restore(plan, checkpoint)
+  prove identical(restored.plan, monitor.plan)
+  restored
 }

@@ -37,7 +37,9 @@ pub unique type Monitor {
   claim @worst_counts.size == @counts.size
   claim every at, count in @worst_counts { 0 <= count <= @counts[at] }
   claim 0.0 <= @p_value <= 1.0
-  claim @p_value == 1.0 or @p_value == evidence.p_value_of(@plan, @worst_counts)
+  claim @p_value == evidence.p_value_of(@plan, @worst_counts)
+  claim @p_value <= evidence.p_value_of(@plan, @counts)
+  claim if @p_value == 1.0 { @worst_counts.all(count => count == 0) }
   claim if @override_reason is not none { @p_value < @plan.false_alarm_rate }
   claim every method { @p_value <= old @p_value and identical(@plan, old @plan) }
   claim every method except [override_alarm] { @override_reason == old @override_reason }
@@ -144,8 +146,18 @@ WrongPlan is Shown {
 // `:alarmed` again.
 pub fn Monitor.restore(take plan: Plan, checkpoint: Checkpoint) -> Monitor
     fails WrongPlan | CheckError {
+  claim succeeds == (checkpoint.is_for(old plan) and checkpoint.has_valid_counts())
   claim if succeeds {
-    result.counts == checkpoint.counts and result.status() != :overridden
+    identical(result.plan, old plan)
+      and result.counts == checkpoint.counts
+      and result.status() != :overridden
+  }
+
+  claim if succeeds {
+    result.p_value == min(
+      evidence.p_value_of(result.plan, checkpoint.worst_counts),
+      evidence.p_value_of(result.plan, checkpoint.counts),
+    )
   }
 
   if plan.name != checkpoint.name { fail WrongPlan.other_name }
@@ -156,6 +168,16 @@ pub fn Monitor.restore(take plan: Plan, checkpoint: Checkpoint) -> Monitor
   _ = monitor.check(checkpoint.worst_counts)
   _ = monitor.check(checkpoint.counts)
   monitor
+}
+
+spec fn Checkpoint.is_for(self, plan: Plan) -> Bool {
+  @name == plan.name and @arms == plan.arms and @false_alarm_rate == plan.false_alarm_rate
+}
+
+spec fn Checkpoint.has_valid_counts(self) -> Bool {
+  @counts.size == @arms.size
+    and @worst_counts.size == @arms.size
+    and every at, count in @worst_counts { 0 <= count <= @counts[at] }
 }
 
 // Only a Monitor can make one of these, and nobody can change its tag.

@@ -164,6 +164,18 @@ test "an alarm survives a restart, even if the counts have evened out since" {
   expect restored.check([5_300, 5_299]) fails :count_shrank(_)
 }
 
+test "a monitor on the very edge of an alarm is on the same side of it after a restart" {
+  var probe = even_split()
+  _ = probe.check([5_200, 4_800])
+  (rate, status) =
+    each((probe.p_value, Status.watching), (probe.p_value.nextafter(1.0), Status.alarmed))
+
+  var monitor = even_split(rate)
+  _ = monitor.check([5_200, 4_800])
+  saved = json.encode(monitor.checkpoint())
+  expect Monitor.restore(monitor.plan, json.decode<Checkpoint>(saved)).status() == status
+}
+
 test "an override has to be made again after a restart" {
   var monitor = even_split()
   _ = monitor.check([6_000, 5_000])

@@ -3,7 +3,12 @@
 import json
 import ./ratio_alarm { Assignment, Bucket, Checkpoint, Monitor, Plan }
 
-pub type Call = check(List<Int>) | assign(Text) | assign_bucket(Bucket) | override_alarm(Text)
+pub type Call =
+  | check(List<Int>)
+  | assign(Text)
+  | assign_bucket(Bucket)
+  | override_alarm(Text)
+  | restart(Plan)
 
 // Makes the calls, carrying on past any that fail, and returns the assignments that were made.
 pub fn run(edit monitor: Monitor, calls: [Call]) -> List<Assignment> {
@@ -26,8 +31,23 @@ pub fn run(edit monitor: Monitor, calls: [Call]) -> List<Assignment> {
     every made in result { not made.is_after_override }
   }
 
+  // No count falls, and the plan stays as it was declared.
+  claim monitor.plan == old monitor.plan
+  claim every at, count in monitor.counts { count >= (old monitor.counts)[at] }
+
+  // Nobody is turned away before the alarm, or tagged.
+  claim if monitor.status() == :watching {
+    result.size == calls.count(is_assignment)
+      and every made in result { not made.is_after_override }
+  }
+
   var assignments = List<Assignment>()
-  for call in calls {
+  for done, call in calls {
+    invariant if monitor.status() == :watching {
+      assignments.size == calls[..done].count(is_assignment)
+        and every made in assignments { not made.is_after_override }
+    }
+
     invariant if not was_overridden and not has_override(calls) {
       monitor.override_reason is none and every made in assignments { not made.is_after_override }
     }
@@ -37,11 +57,14 @@ pub fn run(edit monitor: Monitor, calls: [Call]) -> List<Assignment> {
       :assign(user) => assignments.push(monitor.assign(user) catch _ { continue })
       :assign_bucket(bucket) => assignments.push(monitor.assign_bucket(bucket) catch _ { continue })
       :override_alarm(reason) => monitor.override_alarm(reason) catch _ { continue }
+      :restart(plan) => monitor = restart(monitor, plan) catch _ { continue }
     }
   }
 
   assignments
 }
+
+spec fn is_assignment(call: Call) -> Bool { call is :assign(_) | :assign_bucket(_) }
 
 spec fn has_override(calls: [Call]) -> Bool {
   any call in calls { call is :override_alarm(_) }

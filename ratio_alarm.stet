@@ -122,10 +122,10 @@ pub Checkpoint is Json
 pub fn Monitor.checkpoint(self) -> Checkpoint {
   Checkpoint {
     name: @plan.name,
-    arms: @plan.arms,
+    arms: copy @plan.arms,
     false_alarm_rate: @plan.false_alarm_rate,
-    worst_counts: @worst_counts,
-    counts: @counts,
+    worst_counts: copy @worst_counts,
+    counts: copy @counts,
   }
 }
 

@@ -24,6 +24,18 @@ test "the evidence matches a reference, up to the largest counts" {
   expect is_close(evidence_of([1, 999_999], [most, 0]), 1.274255937552e20)
 }
 
+// The same reference. Each answer is below 1, where the cap can't hide a wrong factor.
+test "the p-value matches a reference, for two arms or more" {
+  (shares, counts, reference): (List<Int>, List<Int>, F64) = each(
+    ([500_000, 500_000], [5150, 4850], 0.0554311520430397),
+    ([100_000, 400_000, 500_000], [900, 4100, 5000], 0.0315816396948276),
+    ([250_000, 250_000, 250_000, 250_000], [2500, 2350, 2650, 2500], 0.0101590449002331),
+    ([1, 9, 90, 900, 9_000, 990_000], [1, 0, 3, 4, 130, 9900], 0.0419659036754823),
+  )
+
+  expect is_close(p_value_of(plan_of(shares), counts) / reference, 1.0)
+}
+
 test "there is no evidence before the first user" (weights: Weights) {
   expect evidence_of(shares_of(weights), weights.map(_ => 0)) == 0.0
 }
@@ -34,7 +46,7 @@ test "a lone arm never gives any evidence" (count: Size) {
 
 // The model is the definition of the test. Before each user, it forecasts their arm from the prior
 // and the users so far, and it scores that forecast against the intended share.
-test "the evidence matches a model that takes one user at a time" (
+test "the evidence and the p-value match a model that takes one user at a time" (
   weights: Weights,
   runs: List<(u8, u8)>,
 ) {
@@ -51,6 +63,11 @@ test "the evidence matches a model that takes one user at a time" (
   }
 
   expect is_close(evidence_of(shares, counts), score)
+
+  // Past this, the p-value is too small for a float to hold all of its digits.
+  if score < 700.0 {
+    expect is_close(-p_value_of(plan_of(shares), counts).ln(), max(score, 0.0))
+  }
 }
 
 type Scale = Int where 0 <= it <= 12

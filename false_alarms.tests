@@ -55,3 +55,41 @@ test "a sound split's chance of an alarm is below the rate" {
 test "an even split that's really 60 to 40 is all but sure to be caught in 2,000 users" {
   expect chance_of_alarm(500_000, 600_000, rate: 0.001, users: 2_000) > 0.999
 }
+
+// Like `chance_of_alarm`, for a sound split between any number of arms. It's slower, so it suits
+// short runs and small shares, which leave few ways for the counts to fall.
+fn chance_of_false_alarm(shares: [Int], rate: F64, users: Int) -> F64 {
+  plan = plan_of(shares, rate)
+  var quiet = Map.of_pairs([(shares.map(_ => 0), 1.0)]), alarmed = 0.0
+  for _ in 0..users {
+    var next = Map<List<Int>, F64>()
+    for counts, chance in quiet {
+      for at, share in shares {
+        var grown = copy counts
+        grown[at] += 1
+        next.get_or_insert(grown, 0.0) += chance * F64(share) / 1e6
+      }
+    }
+
+    quiet = Map()
+    for counts, chance in next {
+      var monitor = Monitor.new(plan)
+      if monitor.check(counts) == :alarmed { alarmed += chance } else { quiet[counts] = chance }
+    }
+  }
+
+  alarmed
+}
+
+test "with more than two arms, a sound split's chance of an alarm is still below the rate" {
+  (shares, rate, users, reference): (List<Int>, F64, Int, F64) = each(
+    ([200_000, 300_000, 500_000], 0.9, 100, 0.234918293610405),
+    ([1_000, 2_000, 997_000], 0.5, 1_000, 0.137350868758721),
+    ([1_000, 2_000, 997_000], 0.01, 1_000, 7.2841081661246e-5),
+    ([994_000, 1_000, 1_000, 1_000, 1_000, 1_000, 1_000], 0.5, 200, 0.00954804178671716),
+  )
+
+  chance = chance_of_false_alarm(shares, rate, users)
+  expect chance < rate
+  expect is_close(chance / reference, 1.0)
+}

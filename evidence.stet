@@ -41,13 +41,18 @@ fn log_evidence(plan: Plan, counts: [Int]) -> F64 {
   proved require every count in counts { count >= 0 }
 
   users = counts.sum(count => i128(count))
-  var evidence = 0.0
+  var evidence = 0.0, overshoot = 0.0
   for at, arm in plan.arms {
     prior = from_parts(i128(prior_users) * arm.share)
     observed = prior + F64(counts[at])
     expected = from_parts((users + prior_users) * arm.share)
     excess = from_parts(i128(counts[at]) * total_parts - users * arm.share)
-    evidence += deviance(observed, expected, excess) + remainder_growth(prior, observed)
+
+    // This is Kahan's summation. Over many arms, a plain sum's rounding shows in the p-value.
+    term = deviance(observed, expected, excess) + remainder_growth(prior, observed) - overshoot
+    total = evidence + term
+    overshoot = (total - evidence) - term
+    evidence = total
   }
 
   evidence - remainder_growth(F64(prior_users), F64(prior_users) + F64(users))

@@ -1,4 +1,4 @@
-import ./helpers { Weights, is_close, plan_of, shares_of }
+import ./helpers { Weights, is_close, most_arms, plan_of, shares_of }
 
 const even: List<Int> = [500_000, 500_000]
 const most = Int.max_value()
@@ -34,6 +34,25 @@ test "the p-value matches a reference, for two arms or more" {
   )
 
   expect is_close(p_value_of(plan_of(shares), counts) / reference, 1.0)
+}
+
+// The arms are equal, so it can't matter which two of them are off. The reference is the same.
+test "users who move between any two neighboring arms give the same p-value" {
+  (arms, users, moved, reference) = each(
+    (8, 1_000, 133, 3.12009934345464e-4),
+    (20, 1_000, 197, 2.62777796721081e-4),
+    (100, 1_000, 480, 2.14730462356182e-4),
+    (1_000, 10_000, 6_566, 7.0333998687552e-5),
+    (1_000, 1_000_000_000_000_000, 4_164_274_270, 3.35461583186548e-4),
+  )
+
+  plan = plan_of(List.filled(arms, 1_000_000 / arms))
+  for at in 1..arms {
+    var counts = List.filled(arms, users)
+    counts[at - 1] -= moved
+    counts[at] += moved
+    expect is_close(p_value_of(plan, counts) / reference, 1.0)
+  }
 }
 
 test "there is no evidence before the first user" (weights: Weights) {
@@ -76,7 +95,7 @@ type Scale = Int where 0 <= it <= 12
 test "under a sound split, the next user leaves the mean evidence as it was" (
   weights: Weights,
   scale: Scale,
-  noise: [u8; 5],
+  noise: [u8; most_arms],
 ) {
   shares = shares_of(weights)
   counts = List.filled_by(shares.size, at => {
@@ -97,6 +116,6 @@ test "under a sound split, the next user leaves the mean evidence as it was" (
 
 type Count = Int where it >= 0
 
-test "any counts give a finite answer" (weights: Weights, counts: [Count; 5]) {
+test "any counts give a finite answer" (weights: Weights, counts: [Count; most_arms]) {
   expect evidence_of(shares_of(weights), List.filled_by(weights.size, at => counts[at])).is_finite()
 }

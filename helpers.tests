@@ -7,13 +7,15 @@ pub fn arms_of(shares: [Int]) -> List<Arm> {
 
 pub fn plan_of(shares: [Int], rate: F64 = 0.001) -> Plan { Plan.new("test", arms_of(shares), rate) }
 
-// Generated weights for one to five arms, of which some may be far smaller than others.
-pub type Weights = List<u8> where 1 <= it.size <= 5
+pub const most_arms = 40
+
+// Generated weights for a plan's arms, of which some may be far smaller than others.
+pub type Weights = List<u8> where 1 <= it.size <= most_arms
 
 // The first arm gets whatever rounding leaves over.
 pub fn shares_of(weights: Weights) -> List<Int> {
   cubes = weights.map(weight => Int(weight).pow(3))
-  var shares = cubes.map(cube => 1 + cube * 999_990 / (cubes.sum() + 1))
+  var shares = cubes.map(cube => 1 + cube * (1_000_000 - cubes.size) / (cubes.sum() + 1))
   shares[0] += 1_000_000 - shares.sum()
   shares
 }

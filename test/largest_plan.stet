@@ -1,0 +1,38 @@
+// Runs the largest plan that there can be, which has a million arms with one part each. The
+// p-values are from the textbook formula, worked to 80 digits by Python's mpmath.
+import json
+import ratio_alarm { Arm, Checkpoint, Monitor, Plan }
+
+const arms = 1_000_000
+
+data Failed { what: Text }
+
+fn main() {
+  plan = Plan.new("largest", List.filled_by(arms, at => Arm { name: "{at}", share: 1 }), 0.001)
+
+  // A hundred users are spread out, and three more all land in the last arm.
+  var few = List.filled_by(arms, at => if at % 10_000 == 0 { 1 } else { 0 })
+  few[arms - 1] = 3
+  expect_alarm(plan, few, reference: 8.04426341743857e-5)
+
+  // With this many, a plain sum over the arms would put the p-value out by a part in 10,000.
+  var many = List.filled(arms, 1_000_000_000_000)
+  many[arms - 2] -= 4_451_020_555
+  many[arms - 1] += 4_451_020_555
+  expect_alarm(plan, many, reference: 3.34763375591113e-4)
+}
+
+fn expect_alarm(plan: Plan, counts: [Int], reference: F64) {
+  var monitor = Monitor.new(plan)
+  position = monitor.assign_bucket(arms - 1).position
+  if position != arms - 1 {
+    fail Failed { what: "the last bucket went to arm {position}" }
+  }
+
+  _ = monitor.check(counts)
+  saved = json.encode(monitor.checkpoint())
+  restored = Monitor.restore(plan, json.decode<Checkpoint>(saved))
+  if restored.status() != :alarmed or (restored.p_value / reference - 1.0).abs() > 1e-8 {
+    fail Failed { what: "{restored.status()} at a p-value of {restored.p_value}, not {reference}" }
+  }
+}

@@ -1,7 +1,7 @@
 // Whole runs of a Monitor, by one caller and by several at once.
 import cores
 import ./helpers { plan_of }
-import ./ratio_alarm { Bucket, Monitor, Status }
+import ./ratio_alarm { Assignment, Bucket, CheckError, Checkpoint, Halted, Monitor, Status }
 
 // Each arm's count moves by one of these, so a few checks can shrink it or raise the alarm.
 type Move = Int where -3 <= it <= 150
@@ -80,6 +80,51 @@ test "checks that race with each other and with assignments can't lose the alarm
       expect outcomes[1] is (:accepted, :assigned | :refused) | (:stale, :refused)
       expect outcomes[2] is (:assigned, :assigned | :refused) | (:refused, :refused)
       expect Experiment.status() == :alarmed
+    }
+  })
+}
+
+// A server that wants the override shares a wrapper, since a restricted method can't be an
+// operation.
+type Wrapper { monitor: Monitor }
+
+fn Wrapper.check(edit self, counts: [Int]) -> Status fails CheckError { @monitor.check(counts) }
+fn Wrapper.assign(self, user: Str) -> Assignment fails Halted { @monitor.assign(user) }
+fn Wrapper.checkpoint(self) -> Checkpoint { @monitor.checkpoint() }
+
+fn Wrapper.resume(edit self) -> Bool {
+  @monitor.override_alarm("a crawler") catch _ { return false }
+  true
+}
+
+locked port Wrapped = Wrapper { check, assign, checkpoint, resume }
+
+type Served = untagged | turned_away | tagged
+
+fn serve_user() -> Served {
+  assignment = Wrapped.assign("ann") catch _ { return :turned_away }
+  if assignment.is_after_override { :tagged } else { :untagged }
+}
+
+test "of two operators who race with a request, one overrides, and nobody slips in untagged" {
+  plan = plan_of([500_000, 500_000])
+  simulate(only: [], () => {
+    with Wrapped = Wrapper { monitor: Monitor.new(plan) } {
+      outcomes = cores.map([0, 1, 2], caller => {
+        if caller == 0 { _ = Wrapped.check([6_000, 5_000]) }
+        first = serve_user()
+        has_resumed = caller != 2 and Wrapped.resume()
+        (first, has_resumed, serve_user())
+      })
+
+      expect outcomes[0] is (:turned_away, _, :tagged) | (:tagged, false, :tagged)
+      expect outcomes.count(outcome => outcome.1) == 1
+      for (first, has_resumed, second) in outcomes {
+        expect Int(first) <= Int(second)
+        if has_resumed { expect first != :tagged and second == :tagged }
+      }
+
+      expect Monitor.restore(plan, Wrapped.checkpoint()).status() == :alarmed
     }
   })
 }

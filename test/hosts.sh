@@ -12,11 +12,13 @@ stet add "$package" acme/ratio_alarm > log 2>&1 || { cat log; exit 1; }
 cp package.stet unlimited
 
 # Builds a program with the line $1 in its limits, which runs the code $2 once its alarm has fired.
+# Any declarations that it needs are in $3.
 build() {
   cp unlimited package.stet
   if [ -n "$1" ]; then printf 'limits\n  %s\n' "$1" >> package.stet; fi
   cat > src/main.stet <<END
 import acme/ratio_alarm { Arm, Monitor, Plan }
+$3
 
 fn main() {
   arms = [Arm { name: "a", share: 500_000 }, Arm { name: "b", share: 500_000 }]
@@ -35,13 +37,13 @@ END
 }
 
 prints() {
-  build "$2" "$3" || { cat log; exit 1; }
+  build "$2" "$3" "$4" || { cat log; exit 1; }
   output=$(./program)
   [ "$output" = "$1" ] || { echo "expected '$1', but got '$output'"; exit 1; }
 }
 
 is_refused() {
-  if build "$2" "$3"; then echo "this was built: $3"; exit 1; fi
+  if build "$2" "$3" "$4"; then echo "this was built: $3"; exit 1; fi
   grep -q "^src/main.stet:.*error: $1" log || { cat log; exit 1; }
 }
 
@@ -53,6 +55,37 @@ prints 'assignment has stopped, because the traffic split looks broken' "$ban" '
 is_refused over-limits "$ban" "$override"
 is_refused over-limits 'nobody may use other opt-outs' "$override"
 
+# A server shares the monitor through a wrapper and a port of its own, as README.md describes. The
+# wrapper's `resume` runs the code $1.
+wrapper() {
+  cat <<END
+import acme/ratio_alarm { Halted }
+
+type Shared { monitor: Monitor }
+
+fn Shared.is_tagged(self) -> Bool fails Halted { @monitor.assign("ann").is_after_override }
+fn Shared.resume(edit self) { $1 }
+
+locked port Experiment = Shared { is_tagged, resume }
+
+fn serve(take monitor: Monitor) -> Text {
+  with Experiment = Shared { monitor } {
+    Experiment.resume()
+    is_tagged = Experiment.is_tagged() catch _ { return "halted" }
+    "tagged: {is_tagged}"
+  }
+}
+END
+}
+
+serve='Console.print(serve(monitor)); return'
+overriding_wrapper=$(wrapper "@$override catch _ {}")
+
+prints 'tagged: true' '' "$serve" "$overriding_wrapper"
+prints 'halted' "$ban" "$serve" "$(wrapper '')"
+is_refused over-limits "$ban" "$serve" "$overriding_wrapper"
+is_refused over-limits 'nobody may use other opt-outs' "$serve" "$overriding_wrapper"
+
 # None of these ways around the ban or the tag can be written.
 is_refused private-field "$ban" 'monitor.override_reason = "a crawler"'
 is_refused private-field "$ban" 'monitor.p_value = 1.0'
@@ -60,3 +93,10 @@ is_refused private-field "$ban" 'monitor.plan.false_alarm_rate = 1e-300'
 is_refused private-field "$ban" 'monitor = Monitor { ..monitor, override_reason: "a crawler" }'
 is_refused unmet-trait "$ban" '_ = copy monitor'
 is_refused private-field '' 'var tagged = monitor.assign("bo"); tagged.is_after_override = false'
+is_refused private-field "$ban" 'monitor.counts[0] = 0'
+is_refused private-field "$ban" 'monitor.worst_counts[0] = 0'
+is_refused unmet-trait "$ban" 'monitor = json.decode<Monitor>("null")' 'import json'
+is_refused type-shape "$ban" '' 'locked port Experiment = Monitor { override_alarm }'
+
+# proved.stet calls the override from inside the package, so it has to stay private.
+is_refused not-listed "$ban" '_ = proved.run(edit monitor, [])' 'import acme/ratio_alarm/proved'

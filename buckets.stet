@@ -27,6 +27,13 @@ pub fn arm_at(plan: Plan, bucket: Bucket) -> Int {
   at
 }
 
+// Each arm is given exactly its share: all of its run of buckets exist, and all of them go to it.
+pub proof fn arm_gets_its_share(plan: Plan, at: Int, bucket: Int) {
+  require has_bucket(plan, at, bucket)
+
+  claim 0 <= bucket < 1_000_000 and arm_at(plan, bucket) == at
+}
+
 pub spec fn has_bucket(plan: Plan, at: Int, bucket: Int) -> Bool {
   0 <= at < plan.arms.size and 0 <= bucket - first_bucket(plan, at) < plan.arms[at].share
 }

@@ -30,3 +30,15 @@ test "two experiments split consecutive ids evenly, and independently of each ot
   // The standard deviation is 137.
   expect pairs.all(count => (count - 25_000).abs() < 500)
 }
+
+test "ids that differ only at one end of a long text are still split evenly" {
+  plan = even_plan("checkout")
+  (prefix, suffix) = each(("é".repeat(200), ""), ("", "é".repeat(200)))
+  var in_second = 0
+  for id in 0..10_000 {
+    in_second += arm_at(plan, bucket_of(plan, "{prefix}{id}{suffix}"))
+  }
+
+  // The standard deviation is 50.
+  expect (in_second - 5_000).abs() < 200
+}

@@ -93,6 +93,7 @@ is_refused private-field "$ban" 'monitor.plan.false_alarm_rate = 1e-300'
 is_refused private-field "$ban" 'monitor = Monitor { ..monitor, override_reason: "a crawler" }'
 is_refused unmet-trait "$ban" '_ = copy monitor'
 is_refused private-field '' 'var tagged = monitor.assign("bo"); tagged.is_after_override = false'
+is_refused private-field '' 'var moved = monitor.assign("bo"); moved.arm = "b"'
 is_refused private-field "$ban" 'monitor.counts[0] = 0'
 is_refused private-field "$ban" 'monitor.worst_counts[0] = 0'
 is_refused unmet-trait "$ban" 'monitor = json.decode<Monitor>("null")' 'import json'

@@ -85,6 +85,8 @@ pub fn Monitor.check(edit self, counts: [Int]) -> Status fails CheckError {
     @p_value == min(old @p_value, evidence.p_value_of(@plan, counts))
   }
 
+  claim @worst_counts == if @p_value < old @p_value { counts } else { old @worst_counts }
+
   if counts.size != @counts.size {
     fail :wrong_size(WrongSize { arms: @counts.size, counts: counts.size })
   }

@@ -46,7 +46,7 @@ To forbid it, put this in your package.stet, and a program that calls it won't b
 limits
   nobody may use acme/ratio_alarm.Monitor.override_alarm
 ```
-No limit stops code from throwing an alarmed monitor away and making a new one, so make yours in one place.
+No limit stops code from throwing an alarmed monitor away and making a new one, or restoring an old or edited checkpoint. So make and restore yours in one place.
 
 ## Sharing a monitor in a server
 `locked port Experiment = Monitor { check, assign, checkpoint }` lets the requests and the checker share one. The override can't be listed there. If you want it, make the port from a type of your own that holds the Monitor, and call it from a method of that type, where your limits still apply.
@@ -55,15 +55,22 @@ No limit stops code from throwing an alarmed monitor away and making a new one, 
 It's Lindon and Malek's sequential multinomial test, with a Dirichlet prior that's centered on your shares and weighs as much as 1,000 users. At a rate of 0.001, an even split that's really 60 to 40 is typically caught within 900 users, and one that's 50.5 to 49.5 within 200,000. A check of two arms takes about 0.2 µs.
 
 ## What's proved
-- The p-value never rises, and an alarm never clears.
+- The p-value never rises, and an alarm never clears. After each check, it's the lower of what it was and what those counts give.
 - A check is accepted exactly when it has a count for each arm and none has shrunk. A rejected check changes nothing.
 - Assignment is refused exactly when the p-value is below the rate and there's been no override.
-- An override works only after the alarm. An assignment is tagged exactly when its monitor has been overridden.
+- An override works only after the alarm, and no other method of a monitor makes one. An assignment is tagged exactly when its monitor has been overridden.
 - A plan is accepted exactly when its shares are positive and add up to a million, its arms' names differ, and its rate is between 0 and 1. Each arm gets exactly its share of the million buckets.
-- Restoring a monitor's checkpoint with the same plan keeps its counts and its alarm, and doesn't raise its p-value.
-- No index or integer is ever out of range.
+- A checkpoint that's written as JSON and read back can be restored under its own plan, and under no other. That gives the same counts, worst counts and p-value, so it neither clears an alarm nor raises one. It never restores an override.
+- Over any run of checks, assignments, overrides and such restarts, everyone is assigned until the alarm, and nobody is assigned after it without an override and the tag.
+- No index or integer in the package is ever out of range.
+
+**Where the proofs stop.** They don't say that the p-value which some counts give is the right one, or which bucket a user's id falls in. A restart is taken to use the latest checkpoint, unedited. Storing that is your job, and an alarm that wasn't saved before a crash is lost unless a later check raises it again.
 
 ## What's only tested or checked
-- **The false-alarm rate** rests on a published theorem, and that the code computes its statistic is only tested. The tests compare it with an 80-digit reference at counts up to 2^63 - 1, try the martingale property that the theorem needs, and work out the exact chance of an alarm in 2,000 checks.
+- **The false-alarm rate** rests on a published theorem, and that the code computes its statistic and p-value is only tested. The tests:
+  - compare them with an 80-digit reference, at counts up to 2^63 - 1 and with up to a million arms
+  - compare them with a model that takes one user at a time, and try the martingale property that the theorem needs, on generated plans of up to 40 arms
+  - work out the exact chance of an alarm, over 2,000 checks of two arms and shorter runs of three and seven.
 - That the statistic is a number is checked on every call, which would otherwise panic. The proofs assume that it is.
-- That the hash spreads users evenly over the buckets, that the ban stops a build, and that callers can share a monitor are tested.
+- **The ban** is the compiler's to enforce. test/hosts.sh shows that it stops a build, whether the override is called directly or through a server's own wrapper and port, and that the ways around it which we could think of don't build. Nothing would catch a new function in this package, other than a monitor's method, that set the override itself.
+- That the hash spreads users evenly over the buckets is tested. So is sharing a monitor between checks, assignments and overrides that race.

@@ -58,7 +58,7 @@ It's Lindon and Malek's sequential multinomial test, with a Dirichlet prior that
 - The p-value never rises, and an alarm never clears. After each check, it's the lower of what it was and what those counts give.
 - A check is accepted exactly when it has a count for each arm and none has shrunk. A rejected check changes nothing.
 - Assignment is refused exactly when the p-value is below the rate and there's been no override.
-- An override works only after the alarm, and no other method of a monitor makes one. An assignment is tagged exactly when its monitor has been overridden.
+- An override works only after the alarm, and no other method that edits a monitor makes one. An assignment is tagged exactly when its monitor has been overridden.
 - A plan is accepted exactly when its shares are positive and add up to a million, its arms' names differ, and its rate is between 0 and 1. Each arm gets exactly its share of the million buckets.
 - A checkpoint that's written as JSON and read back can be restored under its own plan, and under no other. That gives the same counts, worst counts and p-value, so it neither clears an alarm nor raises one. It never restores an override.
 - Over any run of checks, assignments, overrides and such restarts, everyone is assigned until the alarm, and nobody is assigned after it without an override and the tag.
@@ -72,5 +72,5 @@ It's Lindon and Malek's sequential multinomial test, with a Dirichlet prior that
   - compare them with a model that takes one user at a time, and try the martingale property that the theorem needs, on generated plans of up to 40 arms
   - work out the exact chance of an alarm, over 2,000 checks of two arms and shorter runs of three and seven.
 - That the statistic is a number is checked on every call, which would otherwise panic. The proofs assume that it is.
-- **The ban** is the compiler's to enforce. test/hosts.sh shows that it stops a build, whether the override is called directly or through a server's own wrapper and port, and that the ways around it which we could think of don't build. Nothing would catch a new function in this package, other than a monitor's method, that set the override itself.
+- **The ban** is the compiler's to enforce. test/hosts.sh shows that it stops a build, whether the override is called directly or through a server's own wrapper and port, and that the ways around it which we could think of don't build. Nothing would catch a new function in this package, other than a method that edits a monitor, that set the override itself.
 - That the hash spreads users evenly over the buckets is tested. So is sharing a monitor between checks, assignments and overrides that race.

@@ -56,7 +56,7 @@ It's Lindon and Malek's sequential multinomial test, with a Dirichlet prior that
 
 ## What's proved
 - The p-value never rises, and an alarm never clears. After each check, it's the lower of what it was and what those counts give.
-- A check is accepted exactly when it has a count for each arm and none has shrunk. A rejected check changes nothing.
+- A check is accepted exactly when it has a count for each arm and none has shrunk. A rejected check changes nothing, and no method that edits a monitor lowers a count.
 - Assignment is refused exactly when the p-value is below the rate and there's been no override.
 - An override works only after the alarm, and no other method that edits a monitor makes one. An assignment is tagged exactly when its monitor has been overridden.
 - A plan is accepted exactly when its shares are positive and add up to a million, its arms' names differ, and its rate is between 0 and 1. Each arm gets exactly its share of the million buckets.

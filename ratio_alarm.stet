@@ -42,6 +42,9 @@ pub unique type Monitor {
   claim if @p_value == 1.0 { @worst_counts.all(count => count == 0) }
   claim if @override_reason is not none { @p_value < @plan.false_alarm_rate }
   claim every method { @p_value <= old @p_value and identical(@plan, old @plan) }
+  claim every method {
+    every at, count in @counts { count >= (old @counts)[at] }
+  }
   claim every method except [override_alarm] { @override_reason == old @override_reason }
 
 pub fn Monitor.new(take plan: Plan) -> Monitor {

@@ -3,13 +3,18 @@ import ./helpers { arms_of, plan_of }
 fn even_plan(name: Str) -> Plan { Plan.new(name, arms_of([500_000, 500_000]), 0.001) }
 fn bucket_in(experiment: Str, user: Str) -> Int { bucket_of(even_plan(experiment), user) }
 
-// The answers are from the xxHash project's own library.
+// Every byte of a name and an id counts. The answers are from the xxHash project's own library.
 test bucket_in {
   "checkout", "ann"                                  => 260_829
   "checkout", "bo"                                   => 810_408
   "search", "ann"                                    => 696_589
   "checkout", ""                                     => 516_748
   "checkout", "6f1c2a9e-8d4b-4c55-9a37-0e5d7b21c3f8" => 433_545
+  "checkout", "Ann"                                  => 771_229
+  "checkout", " ann\n"                               => 422_729
+  "checkout", "Zoë"                                  => 240_822
+  " Checkout ", "ann"                                => 953_353
+  "checkout-button-color-for-returning-customers-2", "ann" => 405_502
 }
 
 test "each arm has exactly its share of the buckets" {

@@ -149,6 +149,11 @@ test "a second override doesn't replace the first one's reason" {
   expect monitor.override_reason == "a crawler"
 }
 
+test "a refused override says why" {
+  expect OverrideError.all.map(error => "{error}")
+    == ["there is no alarm to override", "the alarm has already been overridden"]
+}
+
 test "an alarm survives a restart, even if the counts have evened out since" {
   var monitor = even_split()
   _ = monitor.check([5_300, 4_700])

@@ -94,6 +94,7 @@ is_refused private-field "$ban" 'monitor = Monitor { ..monitor, override_reason:
 is_refused unmet-trait "$ban" '_ = copy monitor'
 is_refused private-field '' 'var tagged = monitor.assign("bo"); tagged.is_after_override = false'
 is_refused private-field '' 'var moved = monitor.assign("bo"); moved.arm = "b"'
+is_refused private-field '' 'var moved = monitor.assign("bo"); moved.position = 1'
 is_refused private-field "$ban" 'monitor.counts[0] = 0'
 is_refused private-field "$ban" 'monitor.worst_counts[0] = 0'
 is_refused unmet-trait "$ban" 'monitor = json.decode<Monitor>("null")' 'import json'

@@ -41,12 +41,13 @@ demo/main.stet follows an experiment from a logging bug to the alarm and an over
 ## Overriding the alarm
 An operator who has found a harmless cause can call `monitor.override_alarm("a crawler reloaded the old page")`. Assignment then resumes for the rest of that monitor's life, and each one has `is_after_override` set. Log that with the arm.
 
-To forbid it, put this in your package.stet, and a program that calls it won't build. `nobody may use other opt-outs` bans it too.
+To forbid it, put the first of these lines in your package.stet's `limits` block, and a program that calls it won't build. `nobody may use other opt-outs` bans it too.
 ```
 limits
   nobody may use acme/ratio_alarm.Monitor.override_alarm
+  only src/main may use acme/ratio_alarm.Monitor.new, acme/ratio_alarm.Monitor.restore
 ```
-No limit stops code from throwing an alarmed monitor away and making a new one, or restoring an old or edited checkpoint. So make and restore yours in one place.
+**The ban needs the second line too.** Without it, any module can swap an alarmed monitor for a new one, or for one from an old or edited checkpoint, and go on assigning with no tag. With it, only src/main can, so make or restore your monitor there, once, as the program starts. No limit stops someone from editing or deleting the saved checkpoint.
 
 ## Sharing a monitor in a server
 `locked port Experiment = Monitor { check, assign, checkpoint }` lets the requests and the checker share one. The override can't be listed there. If you want it, make the port from a type of your own that holds the Monitor, and call it from a method of that type, where your limits still apply.
@@ -72,5 +73,5 @@ It's Lindon and Malek's sequential multinomial test, with a Dirichlet prior that
   - compare them with a model that takes one user at a time, and try the martingale property that the theorem needs, on generated plans of up to 40 arms
   - work out the exact chance of an alarm, over 2,000 checks of two arms and shorter runs of three and seven.
 - That the statistic is a number is checked on every call, which would otherwise panic. The proofs assume that it is.
-- **The ban** is the compiler's to enforce. test/hosts.sh shows that it stops a build, whether the override is called directly or through a server's own wrapper and port, and that the ways around it which we could think of don't build. Nothing would catch a new function in this package, other than a method that edits a monitor, that set the override itself.
+- **The ban** is the compiler's to enforce. test/hosts.sh shows that it stops a build, whether the override is called directly or through a server's own wrapper and port, that the `only` line stops another module from making or restoring a monitor, and that the other ways around it which we could think of don't build. Nothing would catch a new function in this package, other than a method that edits a monitor, that set the override itself.
 - That the hash spreads users evenly over the buckets is tested. So is sharing a monitor between checks, assignments and overrides that race.

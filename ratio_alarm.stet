@@ -19,8 +19,8 @@ pub type Status =
   | alarmed     // Assignment is refused.
   | overridden  // The alarm fired, and an operator has resumed assignment.
 
-// The state of one experiment. It's unique so that nobody can keep a copy from before the alarm,
-// and go on with that.
+// The state of one experiment. It's unique so that a copy, which wouldn't hear of a later alarm,
+// is never made by accident. Only `new` and `restore` make one, and an importer can limit those.
 pub unique type Monitor {
   pub readonly plan: Plan,
   // The counts of the last check that was accepted.

@@ -42,9 +42,10 @@ prints() {
   [ "$output" = "$1" ] || { echo "expected '$1', but got '$output'"; exit 1; }
 }
 
+# The error $1 has to be in src/main.stet, or in the module that $5 names.
 is_refused() {
   if build "$2" "$3" "$4"; then echo "this was built: $3"; exit 1; fi
-  grep -q "^src/main.stet:.*error: $1" log || { cat log; exit 1; }
+  grep -q "^src/${5:-main}.stet:.*error: $1" log || { cat log; exit 1; }
 }
 
 override='monitor.override_alarm("a crawler")'
@@ -102,3 +103,28 @@ is_refused type-shape "$ban" '' 'locked port Experiment = Monitor { override_ala
 
 # proved.stet calls the override from inside the package, so it has to stay private.
 is_refused not-listed "$ban" '_ = proved.run(edit monitor, [])' 'import acme/ratio_alarm/proved'
+
+# The ban alone lets any module replace an alarmed monitor, and README.md's `only` line doesn't.
+only_main='only src/main may use acme/ratio_alarm.Monitor.new, acme/ratio_alarm.Monitor.restore'
+handle='requests.handle(edit monitor)'
+
+# Writes a second module, whose `handle` runs the code $1.
+write_requests() {
+  cat > src/requests.stet <<END
+import acme/ratio_alarm { Checkpoint, Monitor }
+
+pub fn handle(edit monitor: Monitor) { $1 }
+END
+}
+
+edited='Checkpoint { ..monitor.checkpoint(), worst_counts: [0, 0], counts: [6_000, 6_000] }'
+for replacement in 'Monitor.new(monitor.plan)' "Monitor.restore(monitor.plan, $edited)"; do
+  write_requests "monitor = $replacement"
+  prints 'a false' "$ban" "$handle" 'import ./requests'
+  is_refused over-limits "$only_main" "$handle" 'import ./requests' requests
+done
+
+# Under that line, main can still restore a monitor, and other modules can still use it.
+write_requests '_ = monitor.check([6_000, 6_000])'
+prints 'assignment has stopped, because the traffic split looks broken' "$only_main" \
+  "monitor = Monitor.restore(monitor.plan, monitor.checkpoint()); $handle" 'import ./requests'

@@ -73,5 +73,5 @@ It's Lindon and Malek's sequential multinomial test, with a Dirichlet prior that
   - compare them with a model that takes one user at a time, and try the martingale property that the theorem needs, on generated plans of up to 40 arms
   - work out the exact chance of an alarm, over 2,000 checks of two arms and shorter runs of three and seven.
 - That the statistic is a number is checked on every call, which would otherwise panic. The proofs assume that it is.
-- **The ban** is the compiler's to enforce. test/hosts.sh shows that it stops a build, whether the override is called directly or through a server's own wrapper and port, that the `only` line stops another module from making or restoring a monitor, and that the other ways around it which we could think of don't build. Nothing would catch a new function in this package, other than a method that edits a monitor, that set the override itself.
+- **The ban** is the compiler's to enforce. test/hosts.sh shows that it stops a build, whether the override is called directly or through a server's own wrapper and port, that the `only` line stops another module from making or restoring a monitor, and that the other ways around it which we could think of don't build. No proof would catch a new function in this package that set the override or made an assignment itself, so the script also fails whenever a public function is added.
 - That the hash spreads users evenly over the buckets is tested. So is sharing a monitor between checks, assignments and overrides that race.

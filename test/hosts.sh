@@ -128,3 +128,18 @@ done
 write_requests '_ = monitor.check([6_000, 6_000])'
 prints 'assignment has stopped, because the traffic split looks broken' "$only_main" \
   "monitor = Monitor.restore(monitor.plan, monitor.checkpoint()); $handle" 'import ./requests'
+
+# A type's claims don't bind a new function in its own module, which could resume assignment or make
+# an untagged one without the ban noticing. So before you list another here, add it to proved.stet's
+# run if it changes a monitor or makes an assignment, and to the `only` line if it makes a monitor.
+offered=$(stet doc acme/ratio_alarm --quiet | grep -Eo ' (fn|const) [A-Za-z0-9_.]+' | LC_ALL=C sort)
+[ "$offered" = "\
+ fn Monitor.assign
+ fn Monitor.assign_bucket
+ fn Monitor.check
+ fn Monitor.checkpoint
+ fn Monitor.new
+ fn Monitor.override_alarm
+ fn Monitor.restore
+ fn Monitor.status
+ fn Plan.new" ] || { printf 'the public functions have changed, to:\n%s\n' "$offered"; exit 1; }

@@ -52,6 +52,8 @@ limits
 ## Sharing a monitor in a server
 `locked port Experiment = Monitor { check, assign, checkpoint }` lets the requests and the checker share one. The override can't be listed there. If you want it, make the port from a type of your own that holds the Monitor, and call it from a method of that type, where your limits still apply.
 
+**An alarm stops only its own monitor.** If several servers each have one, give them all the same checks. One that misses the counts which raised the alarm can go on assigning.
+
 ## The test
 It's Lindon and Malek's sequential multinomial test, with a Dirichlet prior that's centered on your shares and weighs as much as 1,000 users. At a rate of 0.001, an even split that's really 60 to 40 is typically caught within 900 users, and one that's 50.5 to 49.5 within 200,000. A check of two arms takes about 0.2 µs.
 
@@ -65,13 +67,13 @@ It's Lindon and Malek's sequential multinomial test, with a Dirichlet prior that
 - Over any run of checks, assignments, overrides and such restarts, everyone is assigned until the alarm, and nobody is assigned after it without an override and the tag.
 - No index or integer in the package is ever out of range.
 
-**Where the proofs stop.** They don't say that the p-value which some counts give is the right one, or which bucket a user's id falls in. A restart is taken to use the latest checkpoint, unedited. Storing that is your job, and an alarm that wasn't saved before a crash is lost unless a later check raises it again.
+**Where the proofs stop.** They don't say that the p-value which some counts give is the right one, or which bucket a user's id falls in. A restart is taken to use the latest checkpoint, unedited. Storing that is your job, and an alarm that wasn't saved before a crash is lost unless a later check raises it again. So check the current counts before a restored monitor assigns anyone.
 
 ## What's only tested or checked
 - **The false-alarm rate** rests on a published theorem, and that the code computes its statistic and p-value is only tested. The tests:
   - compare them with an 80-digit reference, at counts up to 2^63 - 1 and with up to a million arms
   - compare them with a model that takes one user at a time, and try the martingale property that the theorem needs, on generated plans of up to 40 arms
   - work out the exact chance of an alarm, over 2,000 checks of two arms and shorter runs of three and seven.
-- That the statistic is a number is checked on every call, which would otherwise panic. The proofs assume that it is.
+- That the statistic is a number is checked on every call, which would otherwise panic. The proofs assume that it is, and a program that says `must not panic` can't be released with a call of `check`.
 - **The ban** is the compiler's to enforce. test/hosts.sh shows that it stops a build, whether the override is called directly or through a server's own wrapper and port, that the `only` line stops another module from making or restoring a monitor, and that the other ways around it which we could think of don't build. No proof would catch a new function in this package that set the override or made an assignment itself, so the script also fails whenever a public function is added.
 - That the hash spreads users evenly over the buckets is tested. So is sharing a monitor between checks, assignments and overrides that race.

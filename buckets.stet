@@ -1,7 +1,7 @@
 // Splits users between a plan's arms. There's one bucket for each part of the total share.
 
 import xxh
-import ./plan { Plan, total_parts }
+import ./plan { Plan, are_valid_shares, total_parts }
 
 pub type Bucket = Int where 0 <= it < total_parts
 
@@ -11,31 +11,64 @@ pub fn bucket_of(plan: Plan, user: Str) -> Bucket {
   Int(xxh.xxh64(user, seed: xxh.xxh64(plan.name)) % total_parts)
 }
 
-// Returns the position of the arm that has this bucket. Each arm has the next `share` of them.
-pub fn arm_at(plan: Plan, bucket: Bucket) -> Int {
-  claim 0 <= result < plan.arms.size and has_bucket(plan, result, bucket)
+// The buckets in `start..end`, which all go to the arm at this position.
+type Run { start: Int, end: Int, arm: Int }
 
-  var left: Int = bucket, at = 0
-  while left >= plan.arms[at].share {
-    invariant left >= 0 and left == bucket - first_bucket(plan, at)
-    decreases plan.arms.size - at
+// Which arm has each bucket.
+pub type Split { pub readonly shares: List<Int>, runs: List<Run> }
+  claim are_valid_shares(@shares)
+  claim cover(@runs, 1_000_000)
+  claim every run in @runs { 0 <= run.arm < @shares.size }
+  claim every arm, share in @shares { buckets_in(@runs, arm) == share }
 
-    left -= plan.arms[at].share
-    at += 1
+// Gives each arm the next `share` of the buckets.
+pub fn Split.new(shares: [Int]) -> Split {
+  proved require are_valid_shares(shares)
+
+  claim result.shares == shares and result.is_consecutive()
+
+  var runs = List<Run>(), start = 0
+  for arm, share in shares {
+    runs.push(Run { start, end: start + share, arm })
+    start += share
   }
 
-  at
+  Split { shares, runs }
 }
 
-// Each arm is given exactly its share: all of its run of buckets exist, and all of them go to it.
-pub proof fn arm_gets_its_share(plan: Plan, at: Int, bucket: Int) {
-  require has_bucket(plan, at, bucket)
+// Returns the position of the arm that has this bucket.
+pub fn Split.arm_at(self, bucket: Bucket) -> Int {
+  claim 0 <= result < @shares.size
 
-  claim 0 <= bucket < 1_000_000 and arm_at(plan, bucket) == at
+  @runs[@runs.partition_point(run => run.end <= bucket)].arm
 }
 
-pub spec fn has_bucket(plan: Plan, at: Int, bucket: Int) -> Bool {
-  0 <= at < plan.arms.size and 0 <= bucket - first_bucket(plan, at) < plan.arms[at].share
+// Each arm is given exactly its share of the million buckets.
+pub proof fn arm_gets_its_share(split: Split, arm: Int) {
+  require 0 <= arm < split.shares.size
+
+  claim range_list(0, 1_000_000).count(bucket => split.has_bucket(arm, bucket)) == split.shares[arm]
 }
 
-spec fn first_bucket(plan: Plan, at: Int) -> Int { plan.arms[..at].sum(arm => arm.share) }
+pub spec fn Split.has_bucket(self, arm: Int, bucket: Int) -> Bool {
+  0 <= bucket < 1_000_000 and @arm_at(bucket) == arm
+}
+
+// The arms' buckets follow one another, in the plan's order.
+pub spec fn Split.is_consecutive(self) -> Bool {
+  every bucket: Bucket {
+    0 <= bucket - @shares[..@arm_at(bucket)].sum() < @shares[@arm_at(bucket)]
+  }
+}
+
+// The runs are in order, and have each bucket below `end` once.
+spec fn cover(runs: [Run], end: Int) -> Bool {
+  (every at, run in runs { run.start == end_of(runs[..at]) and run.start < run.end })
+    and end_of(runs) == end
+}
+
+spec fn end_of(runs: [Run]) -> Int { runs.last()?.end else 0 }
+
+spec fn buckets_in(runs: [Run], arm: Int) -> Int {
+  runs.sum(run => if run.arm == arm { run.end - run.start } else { 0 })
+}

@@ -1,7 +1,11 @@
-import ./helpers { arms_of, plan_of }
+import ./helpers { arms_of }
 
 fn even_plan(name: Str) -> Plan { Plan.new(name, arms_of([500_000, 500_000]), 0.001) }
 fn bucket_in(experiment: Str, user: Str) -> Int { bucket_of(even_plan(experiment), user) }
+
+fn arm_in(plan: Plan, user: Str) -> Int {
+  Split.new([500_000, 500_000]).arm_at(bucket_of(plan, user))
+}
 
 // Every byte of a name and an id counts. The answers are from the xxHash project's own library.
 test bucket_in {
@@ -18,9 +22,9 @@ test bucket_in {
 }
 
 test "each arm has exactly its share of the buckets" {
-  plan = plan_of([1, 333_333, 666_665, 1])
+  split = Split.new([1, 333_333, 666_665, 1])
   var buckets = List.filled(4, 0)
-  for bucket in 0..1_000_000 { buckets[arm_at(plan, bucket)] += 1 }
+  for bucket in 0..1_000_000 { buckets[split.arm_at(bucket)] += 1 }
   expect buckets == [1, 333_333, 666_665, 1]
 }
 
@@ -28,9 +32,7 @@ test "two experiments split consecutive ids evenly, and independently of each ot
   one = even_plan("banner-1")
   other = even_plan("banner-2")
   var pairs = List.filled(4, 0)
-  for id in 0..100_000 {
-    pairs[2 * arm_at(one, bucket_of(one, "{id}")) + arm_at(other, bucket_of(other, "{id}"))] += 1
-  }
+  for id in 0..100_000 { pairs[2 * arm_in(one, "{id}") + arm_in(other, "{id}")] += 1 }
 
   // The standard deviation is 137.
   expect pairs.all(count => (count - 25_000).abs() < 500)
@@ -40,9 +42,7 @@ test "ids that differ only at one end of a long text are still split evenly" {
   plan = even_plan("checkout")
   (prefix, suffix) = each(("é".repeat(200), ""), ("", "é".repeat(200)))
   var in_second = 0
-  for id in 0..10_000 {
-    in_second += arm_at(plan, bucket_of(plan, "{prefix}{id}{suffix}"))
-  }
+  for id in 0..10_000 { in_second += arm_in(plan, "{prefix}{id}{suffix}") }
 
   // The standard deviation is 50.
   expect (in_second - 5_000).abs() < 200

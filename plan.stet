@@ -52,6 +52,16 @@ pub fn Plan.new(name: Str, arms: [Arm], false_alarm_rate: F64) -> Plan fails Pla
   Plan { name, arms, false_alarm_rate }
 }
 
+pub fn shares_in(plan: Plan) -> List<Int> {
+  claim are_valid_shares(result)
+
+  plan.arms.map(arm => arm.share)
+}
+
+pub spec fn are_valid_shares(shares: [Int]) -> Bool {
+  (every share in shares { share > 0 }) and shares.sum() == 1_000_000
+}
+
 fn repeated_name(arms: [Arm]) -> Text? {
   claim (result is none) == has_distinct_names(arms)
 

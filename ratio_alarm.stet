@@ -5,9 +5,9 @@ pub module
 must only panic explicitly
 
 import json { Json }
-import ./buckets
+import ./buckets { Split }
 import ./evidence
-import ./plan
+import ./plan { shares_in }
 
 pub type Arm = plan.Arm
 pub type Bucket = buckets.Bucket
@@ -31,7 +31,9 @@ pub unique type Monitor {
   pub readonly worst_counts: List<Int>,
   // What the operator said was the alarm's harmless cause.
   pub readonly override_reason: Text?,
+  split: Split,
 }
+  claim @split.shares == shares_in(@plan) and @split.is_consecutive()
   claim @counts.size == @plan.arms.size
   claim every count in @counts { count >= 0 }
   claim @worst_counts.size == @counts.size
@@ -52,7 +54,8 @@ pub fn Monitor.new(take plan: Plan) -> Monitor {
   claim result.p_value == 1.0 and result.status() == :watching
 
   counts = List.filled(plan.arms.size, 0)
-  Monitor { plan, counts, p_value: 1.0, worst_counts: counts, override_reason: none }
+  split = Split.new(shares_in(plan))
+  Monitor { plan, counts, p_value: 1.0, worst_counts: counts, override_reason: none, split }
 }
 
 pub fn Monitor.status(self) -> Status {
@@ -217,13 +220,13 @@ pub fn Monitor.assign_bucket(self, bucket: Bucket) -> Assignment fails Halted {
   claim if succeeds { @is_assignment_for(bucket, result) }
 
   if @status() == :alarmed { fail Halted {} }
-  position = buckets.arm_at(@plan, bucket)
+  position = @split.arm_at(bucket)
   is_after_override = @status() == :overridden
   Assignment { arm: @plan.arms[position].name, position, is_after_override }
 }
 
 spec fn Monitor.is_assignment_for(self, bucket: Int, assignment: Assignment) -> Bool {
-  buckets.has_bucket(@plan, assignment.position, bucket)
+  @split.has_bucket(assignment.position, bucket)
     and assignment.arm == @plan.arms[assignment.position].name
     and assignment.is_after_override == (@override_reason is not none)
 }

@@ -36,6 +36,52 @@ pub fn Split.new(shares: [Int]) -> Split {
   Split { shares, runs }
 }
 
+// An arm whose share falls by n gives up its n highest buckets. Those go, lowest first, to the arms
+// whose shares rise, filling each in the plan's order. A restart replays its ramps, so changing
+// this would move the users of running experiments.
+pub fn Split.ramped(self, shares: [Int]) -> Split {
+  proved require shares.size == @shares.size and are_valid_shares(shares)
+
+  claim result.shares == shares
+  claim every bucket: Bucket {
+    may_move(@arm_at(bucket), result.arm_at(bucket), @shares, shares)
+  }
+
+  // How many buckets each arm has yet to get, which is negative if it has some to give up.
+  var owed = List.filled_by(shares.size, arm => shares[arm] - @shares[arm])
+
+  // How many of each arm's old buckets are in the runs that are still to come.
+  var higher = copy @shares
+  var runs = List<Run>(), taker = 0
+  for run in @runs {
+    higher[run.arm] -= run.end - run.start
+    freed = max(0, -owed[run.arm] - higher[run.arm])
+    var start = run.end - freed
+    if start > run.start { runs.push(Run { ..run, end: start }) }
+
+    while start < run.end {
+      while owed[taker] <= 0 { taker += 1 }
+      moved = min(run.end - start, owed[taker])
+      runs.push(Run { start, end: start + moved, arm: taker })
+      owed[taker] -= moved
+      owed[run.arm] += moved
+      start += moved
+    }
+  }
+
+  Split { shares, runs }
+}
+
+// A user stays in their arm, or else goes from one whose share fell to one whose share rose.
+pub spec fn may_move(from: Int, to: Int, before: [Int], after: [Int]) -> Bool {
+  from == to
+    or (0 <= from < before.size
+      and 0 <= to < before.size
+      and after.size == before.size
+      and after[from] < before[from]
+      and after[to] > before[to])
+}
+
 // Returns the position of the arm that has this bucket.
 pub fn Split.arm_at(self, bucket: Bucket) -> Int {
   claim 0 <= result < @shares.size

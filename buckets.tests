@@ -1,4 +1,5 @@
-import ./helpers { arms_of }
+import random
+import ./helpers { arms_of, draw_shares }
 
 fn even_plan(name: Str) -> Plan { Plan.new(name, arms_of([500_000, 500_000]), 0.001) }
 fn bucket_in(experiment: Str, user: Str) -> Int { bucket_of(even_plan(experiment), user) }
@@ -46,4 +47,68 @@ test "ids that differ only at one end of a long text are still split evenly" {
 
   // The standard deviation is 50.
   expect (in_second - 5_000).abs() < 200
+}
+
+// Lists each bucket whose arm isn't that of the one before, along with its arm.
+fn edges_of(split: Split) -> List<(Int, Int)> {
+  var edges: List<(Int, Int)> = [(0, split.arm_at(0))]
+  for bucket in 1..1_000_000 {
+    arm = split.arm_at(bucket)
+    if arm != edges[edges.size - 1].1 { edges.push((bucket, arm)) }
+  }
+
+  edges
+}
+
+test "a ramp frees each falling arm's highest buckets, and fills the rising arms in order" {
+  first = Split.new([800_000, 100_000, 100_000]).ramped([400_000, 300_000, 300_000])
+  expect edges_of(first) == [(0, 0), (400_000, 1), (600_000, 2), (800_000, 1), (900_000, 2)]
+  expect edges_of(first.ramped([500_000, 150_000, 350_000]))
+    == [(0, 0), (400_000, 1), (550_000, 0), (600_000, 2), (800_000, 0), (850_000, 2)]
+}
+
+// The rule, word for word, on a list that has the arm of each block of buckets.
+fn ramp_model(edit arms: List<Int>, before: [Int], after: [Int], block: Int) {
+  var freed = List<Int>(), takers = List<Int>()
+  for arm, share in after {
+    var fall = (before[arm] - share) / block
+    for at in reverse 0..arms.size {
+      if fall <= 0 { break }
+      if arms[at] == arm {
+        freed.push(at)
+        fall -= 1
+      }
+    }
+
+    for _ in 0..(share - before[arm]) / block { takers.push(arm) }
+  }
+
+  for turn, at in freed.sorted() { arms[at] = takers[turn] }
+}
+
+fn expect_ramps_to_match_model(seed: u64, arm_count: Int, ramps: Int, block: Int) {
+  var rng = random.new(seed)
+  var split = Split.new(draw_shares(edit rng, arm_count, block)), arms = List<Int>()
+  for arm, share in split.shares { arms.grow_by(share / block, arm) }
+
+  for _ in 0..ramps {
+    shares = draw_shares(edit rng, arm_count, block)
+    ramp_model(edit arms, split.shares, shares, block)
+    split = split.ramped(shares)
+    for at, arm in arms {
+      expect split.arm_at(at * block) == arm and split.arm_at((at + 1) * block - 1) == arm
+    }
+  }
+}
+
+type ArmCount = Int where 1 <= it <= 10
+
+// With only 20 blocks, shares often stay the same, and a fall often ends just where a run does.
+test "ramps agree with a plain model" (seed: u64, arms: ArmCount, is_coarse: Bool) {
+  expect_ramps_to_match_model(seed, arms, ramps: 12, block: if is_coarse { 50_000 } else { 5_000 })
+}
+
+test "ramps agree with that model on every single bucket" {
+  set_time_limit(120s)
+  expect_ramps_to_match_model(seed: 1, arm_count: 5, ramps: 3, block: 1)
 }

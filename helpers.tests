@@ -1,3 +1,4 @@
+import random
 import ./plan { Arm, Plan }
 
 // Names the arms "0", "1" and so on.
@@ -18,6 +19,14 @@ pub fn shares_of(weights: Weights) -> List<Int> {
   var shares = cubes.map(cube => 1 + cube * (1_000_000 - cubes.size) / (cubes.sum() + 1))
   shares[0] += 1_000_000 - shares.sum()
   shares
+}
+
+// Any split of the buckets between this many arms, in whole blocks of this size.
+pub fn draw_shares(edit rng: random.Rng, arms: Int, block: Int = 1) -> List<Int> {
+  var cuts = Set.of([0, 1_000_000])
+  while cuts.size <= arms { cuts.add(rng.below(1_000_000 / block) * block) }
+  ends = cuts.keys().sorted()
+  List.filled_by(arms, at => ends[at + 1] - ends[at])
 }
 
 pub fn is_close(actual: F64, wanted: F64) -> Bool {

@@ -5,57 +5,85 @@
 // shares came from a Dirichlet prior, divided by their chance under the intended shares. If the
 // split is sound, that starts at 1 and is a martingale. So by Ville's inequality, the chance that
 // it ever exceeds 1 / rate is below that rate.
+//
+// Each stage has its own factor, and each user changes only their own stage's. A stage's shares are
+// fixed before its first user, so the product is a martingale too, however they were chosen.
 
 import math { tau }
-import ./plan { Plan, total_parts }
+import ./plan { are_valid_shares, total_parts }
 
 // The prior is centered on the intended shares, and weighs as much as this many users. Any fixed
 // weight keeps the false-alarm rate. A heavier one finds slight skews sooner and gross ones later.
 const prior_users = 1_000
 
-// Returns the p-value of these counts by themselves: 1 over the Bayes factor, and at most 1.
-pub fn p_value_of(plan: Plan, counts: [Int]) -> F64 {
-  proved require counts.size == plan.arms.size
-  proved require every count in counts { count >= 0 }
+// Returns the p-value of these counts by themselves: 1 over the product of the stages' Bayes
+// factors, and at most 1. Both lists have a row for each stage.
+pub fn p_value_of(shares: [List<Int>], counts: [List<Int>]) -> F64 {
+  proved require can_judge(shares, counts)
 
   claim 0.0 <= result <= 1.0
-  claim if counts.all(count => count == 0) { result == 1.0 }
+  claim if counts.all(row => row.all(count => count == 0)) { result == 1.0 }
 
-  // The formula gives this too, but a proof can't follow its logarithms.
-  if counts.all(count => count == 0) { return 1.0 }
+  // A stage with no users has a factor of 1. The formula gives that too, but a proof can't follow
+  // its logarithms, so this leaves out such stages at the end.
+  last = counts.find_last_where(row => row.any(count => count != 0)) else return 1.0
+  p_value_by_formula(shares[..last + 1], counts[..last + 1])
+}
 
-  odds = (-log_evidence(plan, counts)).exp()
+pub spec fn can_judge(shares: [List<Int>], counts: [List<Int>]) -> Bool {
+  counts.size == shares.size and every stage, row in counts {
+    are_valid_shares(shares[stage])
+      and row.size == shares[stage].size
+      and every count in row { count >= 0 }
+  }
+}
+
+fn p_value_by_formula(shares: [List<Int>], counts: [List<Int>]) -> F64 {
+  proved require can_judge(shares, counts)
+
+  claim 0.0 <= result <= 1.0
+
+  // One stage's factor may be too large for a float and another's too small, so add their
+  // logarithms.
+  var evidence = Sum {}
+  for stage, row in counts { evidence.add(log_evidence(shares[stage], row)) }
+  odds = (-evidence.total).exp()
 
   // A NaN would never be below the false-alarm rate, and so would silence the alarm.
   if not (odds >= 0.0) { panic("the evidence isn't a number") }
   min(odds, 1.0)
 }
 
-// Returns the logarithm of the Bayes factor.
+// This is Kahan's summation. Over many arms or stages, a plain sum's rounding shows in the p-value.
+type Sum { total: F64 = 0.0, overshoot: F64 = 0.0 }
+
+fn Sum.add(edit self, term: F64) {
+  corrected = term - @overshoot
+  total = @total + corrected
+  @overshoot = (total - @total) - corrected
+  @total = total
+}
+
+// Returns the logarithm of one stage's Bayes factor.
 //
 // The textbook formula subtracts log-gammas that grow like n ln n, and at large counts its rounding
 // alone would raise the alarm. Here each log-gamma is split into x ln x - x and a small remainder.
 // The large parts cancel on paper, and leave a deviance for each arm.
-fn log_evidence(plan: Plan, counts: [Int]) -> F64 {
-  proved require counts.size == plan.arms.size
+fn log_evidence(shares: [Int], counts: [Int]) -> F64 {
+  proved require are_valid_shares(shares) and counts.size == shares.size
   proved require every count in counts { count >= 0 }
 
   users = counts.sum(count => i128(count))
-  var evidence = 0.0, overshoot = 0.0
-  for at, arm in plan.arms {
-    prior = from_parts(i128(prior_users) * arm.share)
+  var evidence = Sum {}
+  for at, share in shares {
+    prior = from_parts(i128(prior_users) * share)
     observed = prior + F64(counts[at])
-    expected = from_parts((users + prior_users) * arm.share)
-    excess = from_parts(i128(counts[at]) * total_parts - users * arm.share)
-
-    // This is Kahan's summation. Over many arms, a plain sum's rounding shows in the p-value.
-    term = deviance(observed, expected, excess) + remainder_growth(prior, observed) - overshoot
-    total = evidence + term
-    overshoot = (total - evidence) - term
-    evidence = total
+    expected = from_parts((users + prior_users) * share)
+    excess = from_parts(i128(counts[at]) * total_parts - users * share)
+    evidence.add(deviance(observed, expected, excess) + remainder_growth(prior, observed))
   }
 
-  evidence - remainder_growth(F64(prior_users), F64(prior_users) + F64(users))
+  evidence.total - remainder_growth(F64(prior_users), F64(prior_users) + F64(users))
 }
 
 fn from_parts(parts: i128) -> F64 { F64(parts) / F64(total_parts) }

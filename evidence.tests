@@ -1,27 +1,26 @@
-import ./helpers { Weights, is_close, most_arms, plan_of, shares_of }
+import random
+import ./helpers { Weights, draw_shares, is_close, most_arms, shares_of }
 
 const even: List<Int> = [500_000, 500_000]
 const most = Int.max_value()
 
-fn evidence_of(shares: [Int], counts: [Int]) -> F64 { log_evidence(plan_of(shares), counts) }
-
 // The answers are from the textbook formula, worked to 80 digits by Python's mpmath.
 test "the evidence matches a reference, up to the largest counts" {
-  expect is_close(evidence_of(even, [5000, 5000]), -1.19917490908482)
-  expect is_close(evidence_of(even, [120, 0]), 6.39001314202436)
-  expect is_close(evidence_of(even, [821_588, 815_482]), 7.67937929003531)
-  expect is_close(evidence_of([100_000, 400_000, 500_000], [900, 4100, 5000]), 3.45517934956373)
-  expect is_close(evidence_of([1, 999_999], [3, 100]), 14.2215060099791)
-  expect is_close(evidence_of([29_000, 971_000], [1, 0]), 0.0)
-  expect is_close(evidence_of([10_000, 990_000], [0, 5000]), 32.2880630790776)
-  expect is_close(evidence_of(even, [1_000_006_000_000, 999_994_000_000]), 25.2915434732726)
+  expect is_close(log_evidence(even, [5000, 5000]), -1.19917490908482)
+  expect is_close(log_evidence(even, [120, 0]), 6.39001314202436)
+  expect is_close(log_evidence(even, [821_588, 815_482]), 7.67937929003531)
+  expect is_close(log_evidence([100_000, 400_000, 500_000], [900, 4100, 5000]), 3.45517934956373)
+  expect is_close(log_evidence([1, 999_999], [3, 100]), 14.2215060099791)
+  expect is_close(log_evidence([29_000, 971_000], [1, 0]), 0.0)
+  expect is_close(log_evidence([10_000, 990_000], [0, 5000]), 32.2880630790776)
+  expect is_close(log_evidence(even, [1_000_006_000_000, 999_994_000_000]), 25.2915434732726)
   expect is_close(
-    evidence_of([333_333, 666_667], [3_333_330_010_000_000_001, 6_666_670_000_000_000_000]),
+    log_evidence([333_333, 666_667], [3_333_330_010_000_000_001, 6_666_670_000_000_000_000]),
     -8.4209574230433,
   )
-  expect is_close(evidence_of(even, [most, most]), -18.7270821383855)
-  expect is_close(evidence_of(even, [most, 9_223_371_996_854_775_807]), 24.6410048561584)
-  expect is_close(evidence_of([1, 999_999], [most, 0]), 1.274255937552e20)
+  expect is_close(log_evidence(even, [most, most]), -18.7270821383855)
+  expect is_close(log_evidence(even, [most, 9_223_371_996_854_775_807]), 24.6410048561584)
+  expect is_close(log_evidence([1, 999_999], [most, 0]), 1.274255937552e20)
 }
 
 // The same reference. Each answer is below 1, where the cap can't hide a wrong factor.
@@ -33,7 +32,7 @@ test "the p-value matches a reference, for two arms or more" {
     ([1, 9, 90, 900, 9_000, 990_000], [1, 0, 3, 4, 130, 9900], 0.0419659036754823),
   )
 
-  expect is_close(p_value_of(plan_of(shares), counts) / reference, 1.0)
+  expect is_close(p_value_of([shares], [counts]) / reference, 1.0)
 }
 
 // The arms are equal, so it can't matter which two of them are off. The reference is the same.
@@ -46,21 +45,21 @@ test "users who move between any two neighboring arms give the same p-value" {
     (1_000, 1_000_000_000_000_000, 4_164_274_270, 3.35461583186548e-4),
   )
 
-  plan = plan_of(List.filled(arms, 1_000_000 / arms))
+  shares = List.filled(arms, 1_000_000 / arms)
   for at in 1..arms {
     var counts = List.filled(arms, users)
     counts[at - 1] -= moved
     counts[at] += moved
-    expect is_close(p_value_of(plan, counts) / reference, 1.0)
+    expect is_close(p_value_of([shares], [counts]) / reference, 1.0)
   }
 }
 
 test "there is no evidence before the first user" (weights: Weights) {
-  expect evidence_of(shares_of(weights), weights.map(_ => 0)) == 0.0
+  expect log_evidence(shares_of(weights), weights.map(_ => 0)) == 0.0
 }
 
 test "a lone arm never gives any evidence" (count: Size) {
-  expect evidence_of([1_000_000], [count]) == 0.0
+  expect log_evidence([1_000_000], [count]) == 0.0
 }
 
 // The model is the definition of the test. Before each user, it forecasts their arm from the prior
@@ -81,11 +80,11 @@ test "the evidence and the p-value match a model that takes one user at a time" 
     }
   }
 
-  expect is_close(evidence_of(shares, counts), score)
+  expect is_close(log_evidence(shares, counts), score)
 
   // Past this, the p-value is too small for a float to hold all of its digits.
   if score < 700.0 {
-    expect is_close(-p_value_of(plan_of(shares), counts).ln(), max(score, 0.0))
+    expect is_close(-p_value_of([shares], [counts]).ln(), max(score, 0.0))
   }
 }
 
@@ -107,7 +106,7 @@ test "under a sound split, the next user leaves the mean evidence as it was" (
   for at, share in shares {
     var next = copy counts
     next[at] += 1
-    growth = (evidence_of(shares, next) - evidence_of(shares, counts)).exp()
+    growth = (log_evidence(shares, next) - log_evidence(shares, counts)).exp()
     mean_growth += F64(share) / 1e6 * growth
   }
 
@@ -117,5 +116,56 @@ test "under a sound split, the next user leaves the mean evidence as it was" (
 type Count = Int where it >= 0
 
 test "any counts give a finite answer" (weights: Weights, counts: [Count; most_arms]) {
-  expect evidence_of(shares_of(weights), List.filled_by(weights.size, at => counts[at])).is_finite()
+  expect log_evidence(shares_of(weights), List.filled_by(weights.size, at => counts[at]))
+    .is_finite()
+}
+
+// The same 80-digit reference. In the second, stage 1's own p-value would be capped at 1.
+test "the stages' factors are multiplied before the p-value is capped" {
+  (shares, counts, reference): (List<List<Int>>, List<List<Int>>, F64) = each(
+    (
+      [even, [10_000, 990_000], [800_000, 200_000]],
+      [[5170, 4830], [0, 0], [8140, 1860]],
+      1.95047825528605e-4,
+    ),
+    (
+      [[100_000, 400_000, 500_000], [500_000, 100_000, 400_000]],
+      [[900, 4100, 5000], [5000, 1000, 4000]],
+      0.347753510848706,
+    ),
+  )
+
+  expect is_close(p_value_of(shares, counts) / reference, 1.0)
+}
+
+// The logarithms add up to -260,221 before the last stage all but cancels them.
+test "the p-value is still accurate after 20,000 stages" {
+  var counts = List.filled<List<Int>>(20_000, [100_000_000_000_000, 100_000_000_000_000])
+  counts.push([379_938, 0])
+  expect (p_value_of(counts.map(_ => even), counts) / 6.36829614139332e-4 - 1.0).abs() < 1e-9
+}
+
+// The martingale property again, for a user of any stage, since logs arrive late. It's on the
+// p-value itself, which a gross skew in stage 0 keeps below its cap.
+test "under a sound split, a user in any stage leaves the mean of 1 / p as it was" (seed: u64) {
+  var rng = random.new(seed)
+  var shares: List<List<Int>> = [[100_000, 400_000, 500_000]]
+  var counts: List<List<Int>> = [[150, 0, 0]]
+  for _ in 0..rng.below(5) {
+    drawn = draw_shares(edit rng, arms: 3)
+    users = rng.below(3) * 1_000
+    counts.push(drawn.map(share => share * users / 1_000_000))
+    shares.push(drawn)
+  }
+
+  for stage, row in shares {
+    var mean_growth = 0.0
+    for arm, share in row {
+      var next = copy counts
+      next[stage][arm] += 1
+      mean_growth += F64(share) / 1e6 * p_value_of(shares, counts) / p_value_of(shares, next)
+    }
+
+    expect is_close(mean_growth, 1.0)
+  }
 }

@@ -39,8 +39,8 @@ pub unique type Monitor {
   claim @worst_counts.size == @counts.size
   claim every at, count in @worst_counts { 0 <= count <= @counts[at] }
   claim 0.0 <= @p_value <= 1.0
-  claim @p_value == evidence.p_value_of(@plan, @worst_counts)
-  claim @p_value <= evidence.p_value_of(@plan, @counts)
+  claim @p_value == evidence.p_value_of([shares_in(@plan)], [@worst_counts])
+  claim @p_value <= evidence.p_value_of([shares_in(@plan)], [@counts])
   claim if @p_value == 1.0 { @worst_counts.all(count => count == 0) }
   claim if @override_reason is not none { @p_value < @plan.false_alarm_rate }
   claim every method { @p_value <= old @p_value and identical(@plan, old @plan) }
@@ -88,7 +88,7 @@ pub fn Monitor.check(edit self, counts: [Int]) -> Status fails CheckError {
   claim if fails { identical(self, old self) }
   claim if succeeds { @counts == counts and result == @status() }
   claim if succeeds {
-    @p_value == min(old @p_value, evidence.p_value_of(@plan, counts))
+    @p_value == min(old @p_value, evidence.p_value_of([shares_in(@plan)], [counts]))
   }
 
   claim @worst_counts == if @p_value < old @p_value { counts } else { old @worst_counts }
@@ -104,7 +104,7 @@ pub fn Monitor.check(edit self, counts: [Int]) -> Status fails CheckError {
     }
   }
 
-  p_value = evidence.p_value_of(@plan, counts)
+  p_value = evidence.p_value_of([shares_in(@plan)], [counts])
   if p_value < @p_value {
     @p_value = p_value
     @worst_counts = counts
@@ -163,8 +163,8 @@ pub fn Monitor.restore(take plan: Plan, checkpoint: Checkpoint) -> Monitor
 
   claim if succeeds {
     result.p_value == min(
-      evidence.p_value_of(result.plan, checkpoint.worst_counts),
-      evidence.p_value_of(result.plan, checkpoint.counts),
+      evidence.p_value_of([shares_in(result.plan)], [checkpoint.worst_counts]),
+      evidence.p_value_of([shares_in(result.plan)], [checkpoint.counts]),
     )
   }
 

@@ -19,7 +19,7 @@ None.
 - A ramp is refused, and changes nothing, if there isn't one share for each arm, if the shares aren't positive or don't add up to 1,000,000, or if the monitor is alarmed. It gives the first of those reasons that applies.
 - A check is rejected whole if it doesn't have one row for each stage and one count in it for each arm, or if an arm's total over the stages is above 2^63 - 1.
 - A check's p-value is 1 over the product of the stages' Bayes factors, and at most 1.
-- A rejected check names the stage at fault only once there has been a ramp.
+- A rejected check names the stage at fault only once there has been a ramp. It then fails with `:count_shrank_in_stage` or `:wrong_size_in_stage`, in place of `:count_shrank` or `:wrong_size`.
 - A checkpoint that holds shares or counts which would have been refused is refused. One with no stages is read as stage 0 alone.
 - A bucket outside 0 to 999,999 panics in the caller of `assign_bucket`. `Bucket.of(n)` tests one first.
 - Counts start at zero, so a negative count is rejected as one that shrank.

@@ -5,6 +5,8 @@ import ./ratio_alarm { Assignment, Bucket, Checkpoint, Monitor, Plan }
 
 pub type Call =
   | check(List<Int>)
+  | check_stages(List<List<Int>>)
+  | ramp(List<Int>)
   | assign(Text)
   | assign_bucket(Bucket)
   | override_alarm(Text)
@@ -54,6 +56,8 @@ pub fn run(edit monitor: Monitor, calls: [Call]) -> List<Assignment> {
 
     match call {
       :check(counts) => _ = monitor.check(counts) catch _ { continue }
+      :check_stages(rows) => _ = monitor.check_stages(rows) catch _ { continue }
+      :ramp(shares) => monitor.ramp(shares) catch _ { continue }
       :assign(user) => assignments.push(monitor.assign(user) catch _ { continue })
       :assign_bucket(bucket) => assignments.push(monitor.assign_bucket(bucket) catch _ { continue })
       :override_alarm(reason) => monitor.override_alarm(reason) catch _ { continue }

@@ -6,13 +6,20 @@ must only panic explicitly
 
 import json { Json }
 import ./buckets { Split }
+import ./counts {
+  accepted_totals, are_counts, are_kept, are_totals, are_zero, none_shrank, totals_fit,
+}
 import ./evidence
-import ./plan { shares_in }
+import ./plan { are_valid_shares, shares_in, total_parts }
 
 pub type Arm = plan.Arm
 pub type Bucket = buckets.Bucket
+pub type CheckError = counts.CheckError
 pub type Plan = plan.Plan
 pub type PlanError = plan.PlanError
+pub type Shrinkage = counts.Shrinkage
+pub type WrongRows = counts.WrongRows
+pub type WrongSize = counts.WrongSize
 
 pub type Status =
   | watching    // No alarm has fired.
@@ -22,41 +29,74 @@ pub type Status =
 // The state of one experiment. It's unique so that a copy, which wouldn't hear of a later alarm,
 // is never made by accident. Only `new` and `restore` make one, and an importer can limit those.
 pub unique type Monitor {
+  // The plan that the experiment started with.
   pub readonly plan: Plan,
-  // The counts of the last check that was accepted.
+  // Each stage's shares. The first row is the plan's, and the last is in use now.
+  pub readonly shares_by_stage: List<List<Int>>,
+  // The counts of the last check that was accepted, and each arm's total of them.
+  pub readonly counts_by_stage: List<List<Int>>,
   pub readonly counts: List<Int>,
   // The lowest p-value of any check so far.
   pub readonly p_value: F64,
-  // The counts that gave that p-value. After an alarm, these show which arm was off.
+  // The counts that gave that p-value, and their totals. After an alarm, these show what was off.
+  pub readonly worst_counts_by_stage: List<List<Int>>,
   pub readonly worst_counts: List<Int>,
   // What the operator said was the alarm's harmless cause.
   pub readonly override_reason: Text?,
   split: Split,
 }
-  claim @split.shares == shares_in(@plan) and @split.is_consecutive()
-  claim @counts.size == @plan.arms.size
-  claim every count in @counts { count >= 0 }
-  claim @worst_counts.size == @counts.size
-  claim every at, count in @worst_counts { 0 <= count <= @counts[at] }
+  claim @shares_by_stage.size > 0 and @shares_by_stage[0] == shares_in(@plan)
+  claim every shares in @shares_by_stage { fit_plan(shares, @plan) }
+  claim @split.shares == @shares_by_stage[@shares_by_stage.size - 1]
+  claim if @shares_by_stage.size == 1 { @split.is_consecutive() }
+  claim @counts_by_stage.size == @shares_by_stage.size
+  claim are_counts(@counts_by_stage, @plan.arms.size)
+  claim are_counts(@worst_counts_by_stage, @plan.arms.size)
+  claim none_shrank(@worst_counts_by_stage, @counts_by_stage)
+  claim @counts.size == @plan.arms.size and are_totals(@counts, @counts_by_stage)
+  claim @worst_counts.size == @counts.size and are_totals(@worst_counts, @worst_counts_by_stage)
   claim 0.0 <= @p_value <= 1.0
-  claim @p_value == evidence.p_value_of([shares_in(@plan)], [@worst_counts])
-  claim @p_value <= evidence.p_value_of([shares_in(@plan)], [@counts])
-  claim if @p_value == 1.0 { @worst_counts.all(count => count == 0) }
+  claim @p_value == evidence.p_value_of(@shares_by_stage, @worst_counts_by_stage)
+  claim @p_value <= evidence.p_value_of(@shares_by_stage, @counts_by_stage)
+  claim if @p_value == 1.0 { are_zero(@worst_counts_by_stage) }
   claim if @override_reason is not none { @p_value < @plan.false_alarm_rate }
   claim every method { @p_value <= old @p_value and identical(@plan, old @plan) }
   claim every method {
     every at, count in @counts { count >= (old @counts)[at] }
   }
+  claim every method { are_kept(old @counts_by_stage, @counts_by_stage) }
   claim every method except [override_alarm] { @override_reason == old @override_reason }
+  claim every method except [ramp] {
+    @shares_by_stage == old @shares_by_stage and identical(@split, old @split)
+  }
+
+spec fn fit_plan(shares: [Int], plan: Plan) -> Bool {
+  shares.size == plan.arms.size and are_valid_shares(shares)
+}
 
 pub fn Monitor.new(take plan: Plan) -> Monitor {
   claim identical(result.plan, old plan) and result.counts.all(count => count == 0)
+  claim result.stage() == 0 and are_zero(result.counts_by_stage)
   claim result.p_value == 1.0 and result.status() == :watching
 
-  counts = List.filled(plan.arms.size, 0)
-  split = Split.new(shares_in(plan))
-  Monitor { plan, counts, p_value: 1.0, worst_counts: counts, override_reason: none, split }
+  shares = shares_in(plan)
+  split = Split.new(shares)
+  zeros = List.filled(shares.size, 0)
+  Monitor {
+    plan,
+    shares_by_stage: [shares],
+    counts_by_stage: [zeros],
+    counts: zeros,
+    p_value: 1.0,
+    worst_counts_by_stage: [zeros],
+    worst_counts: zeros,
+    override_reason: none,
+    split,
+  }
 }
+
+// The current stage, which is the number of ramps so far.
+pub fn Monitor.stage(self) -> Size { @shares_by_stage.size - 1 }
 
 pub fn Monitor.status(self) -> Status {
   claim (result == :watching) == (@p_value >= @plan.false_alarm_rate)
@@ -66,52 +106,98 @@ pub fn Monitor.status(self) -> Status {
   if @override_reason is none { :alarmed } else { :overridden }
 }
 
-pub data WrongSize { arms: Size, counts: Size }
-pub data Shrinkage { arm: Text, previous: Int, count: Int }
-pub type CheckError = wrong_size(WrongSize) | count_shrank(Shrinkage)
-
-CheckError is Shown {
-  fn text(self) -> Text {
-    match self {
-      :wrong_size(size) => "expected a count for each of {size.arms} arms, but got {size.counts}"
-      :count_shrank(fall) => "arm {fall.arm}'s count fell from {fall.previous} to {fall.count}"
-    }
-  }
-}
-
 // Takes each arm's total so far, in the plan's order. Count each user once, however often they come
-// back. This can be called as often as you like.
+// back. This can be called as often as you like, until the first ramp.
 pub fn Monitor.check(edit self, counts: [Int]) -> Status fails CheckError {
   claim succeeds
-    == (counts.size == @plan.arms.size and every at, count in counts { count >= (old @counts)[at] })
+    == (@stage() == 0
+      and counts.size == @plan.arms.size
+      and every at, count in counts { count >= (old @counts)[at] })
 
   claim if fails { identical(self, old self) }
   claim if succeeds { @counts == counts and result == @status() }
   claim if succeeds {
-    @p_value == min(old @p_value, evidence.p_value_of([shares_in(@plan)], [counts]))
+    @p_value == min(old @p_value, evidence.p_value_of(@shares_by_stage, [counts]))
   }
 
   claim @worst_counts == if @p_value < old @p_value { counts } else { old @worst_counts }
 
-  if counts.size != @counts.size {
-    fail :wrong_size(WrongSize { arms: @counts.size, counts: counts.size })
+  @check_stages([counts])
+}
+
+// Like `check`, with a row of running counts for every stage so far. Count each user once, in the
+// stage and arm of their first assignment.
+pub fn Monitor.check_stages(edit self, take rows: List<List<Int>>) -> Status fails CheckError {
+  claim succeeds
+    == (none_shrank(old @counts_by_stage, old rows) and totals_fit(old rows, @plan.arms.size))
+
+  claim if fails { identical(self, old self) }
+  claim if succeeds { @counts_by_stage == old rows and result == @status() }
+  claim if succeeds {
+    @p_value == min(old @p_value, evidence.p_value_of(@shares_by_stage, old rows))
   }
 
-  for at, count in counts {
-    previous = @counts[at]
-    if count < previous {
-      fail :count_shrank(Shrinkage { arm: @plan.arms[at].name, previous, count })
-    }
-  }
+  claim @worst_counts_by_stage
+    == if @p_value < old @p_value { old rows } else { old @worst_counts_by_stage }
 
-  p_value = evidence.p_value_of([shares_in(@plan)], [counts])
+  totals = accepted_totals(@plan, @counts_by_stage, rows)
+  p_value = evidence.p_value_of(@shares_by_stage, rows)
   if p_value < @p_value {
     @p_value = p_value
-    @worst_counts = counts
+    @worst_counts_by_stage = rows
+    @worst_counts = totals
   }
 
-  @counts = counts
+  @counts_by_stage = rows
+  @counts = totals
   @status()
+}
+
+pub data WrongShares { arms: Size, shares: Size }
+
+pub type RampError = wrong_size(WrongShares) | share_not_positive(Arm) | wrong_total(i128) | alarmed
+
+RampError is Shown {
+  fn text(self) -> Text {
+    match self {
+      :wrong_size(size) => "expected a share for each of {size.arms} arms, but got {size.shares}"
+      :share_not_positive(arm) => "{PlanError.share_not_positive(arm)}"
+      :wrong_total(total) => "{PlanError.wrong_total(total)}"
+      :alarmed => "the shares can't change, because the traffic split looks broken"
+    }
+  }
+}
+
+// Opens the next stage, with a new share for each arm, in the plan's order. The evidence so far is
+// kept, and users move only from arms whose shares fall to arms whose shares rise.
+pub fn Monitor.ramp(edit self, shares: [Int]) fails RampError {
+  claim succeeds == (fit_plan(shares, @plan) and (old self).status() != :alarmed)
+  claim if fails { identical(self, old self) }
+  claim @p_value == old @p_value and @status() == (old self).status()
+  claim @counts == old @counts and @worst_counts == old @worst_counts
+  claim if succeeds {
+    @shares_by_stage == old @shares_by_stage + [shares]
+      and @counts_by_stage == old @counts_by_stage + [List.filled(shares.size, 0)]
+      and @worst_counts_by_stage == old @worst_counts_by_stage + [List.filled(shares.size, 0)]
+  }
+
+  if shares.size != @plan.arms.size {
+    fail :wrong_size(WrongShares { arms: @plan.arms.size, shares: shares.size })
+  }
+
+  if shares.find_where(share => share <= 0) is some(at) {
+    fail :share_not_positive(Arm { name: @plan.arms[at].name, share: shares[at] })
+  }
+
+  total = shares.sum(share => i128(share))
+  if total != total_parts { fail :wrong_total(total) }
+  if @status() == :alarmed { fail :alarmed }
+
+  zeros = List.filled(shares.size, 0)
+  @split = @split.ramped(shares)
+  @shares_by_stage.push(shares)
+  @counts_by_stage.push(zeros)
+  @worst_counts_by_stage.push(zeros)
 }
 
 // What a Monitor needs in order to carry on after a restart. It leaves out the override on purpose,
@@ -128,12 +214,14 @@ pub data Checkpoint {
 pub Checkpoint is Json
 
 pub fn Monitor.checkpoint(self) -> Checkpoint {
+  // A checkpoint can't hold stages yet. After a ramp it has no counts, so that it's refused.
+  is_ramped = @stage() > 0
   Checkpoint {
     name: @plan.name,
     arms: copy @plan.arms,
     false_alarm_rate: @plan.false_alarm_rate,
-    worst_counts: copy @worst_counts,
-    counts: copy @counts,
+    worst_counts: if is_ramped { [] } else { copy @worst_counts },
+    counts: if is_ramped { [] } else { copy @counts },
   }
 }
 
@@ -193,6 +281,8 @@ pub type Assignment {
   pub readonly arm: Text,
   // The arm's position in the plan, and so in a check's counts.
   pub readonly position: Size,
+  // The stage that it was made in, and so its row in a staged check's counts.
+  pub readonly stage: Size,
   // Whether it was made after an override. Log this with the arm, so that an analysis can tell.
   pub readonly is_after_override: Bool,
 }
@@ -206,7 +296,7 @@ Halted is Shown {
   }
 }
 
-// Picks a user's arm, which is always the same for the same id and plan. It doesn't count them.
+// Picks a user's arm, which is the same for the same id, plan and ramps. It doesn't count them.
 pub fn Monitor.assign(self, user: Str) -> Assignment fails Halted {
   claim fails == (@status() == :alarmed)
   claim if succeeds { @is_assignment_for(buckets.bucket_of(@plan, user), result) }
@@ -222,12 +312,13 @@ pub fn Monitor.assign_bucket(self, bucket: Bucket) -> Assignment fails Halted {
   if @status() == :alarmed { fail Halted {} }
   position = @split.arm_at(bucket)
   is_after_override = @status() == :overridden
-  Assignment { arm: @plan.arms[position].name, position, is_after_override }
+  Assignment { arm: @plan.arms[position].name, position, stage: @stage(), is_after_override }
 }
 
 spec fn Monitor.is_assignment_for(self, bucket: Int, assignment: Assignment) -> Bool {
   @split.has_bucket(assignment.position, bucket)
     and assignment.arm == @plan.arms[assignment.position].name
+    and assignment.stage == @shares_by_stage.size - 1
     and assignment.is_after_override == (@override_reason is not none)
 }
 
@@ -249,6 +340,7 @@ pub restricted fn Monitor.override_alarm(edit self, reason: Str) fails OverrideE
 
   claim succeeds == ((old self).status() == :alarmed)
   claim if succeeds { @override_reason == reason } else { identical(self, old self) }
+  claim @counts_by_stage == old @counts_by_stage
   claim @counts == old @counts and @p_value == old @p_value
 
   match @status() {

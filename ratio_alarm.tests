@@ -74,9 +74,9 @@ test "a rejected check says what was wrong" {
 test "arms take their buckets in the plan's order" {
   monitor = even_split()
   expect monitor.assign_bucket(499_999)
-    == Assignment { arm: "0", position: 0, is_after_override: false }
+    == Assignment { arm: "0", position: 0, stage: 0, is_after_override: false }
   expect monitor.assign_bucket(500_000)
-    == Assignment { arm: "1", position: 1, is_after_override: false }
+    == Assignment { arm: "1", position: 1, stage: 0, is_after_override: false }
 }
 
 test "a user keeps their arm until the alarm, and then nobody is assigned" (

@@ -98,6 +98,10 @@ is_refused private-field '' 'var moved = monitor.assign("bo"); moved.arm = "b"'
 is_refused private-field '' 'var moved = monitor.assign("bo"); moved.position = 1'
 is_refused private-field "$ban" 'monitor.counts[0] = 0'
 is_refused private-field "$ban" 'monitor.worst_counts[0] = 0'
+is_refused private-field "$ban" 'monitor.counts_by_stage[0][0] = 0'
+is_refused private-field "$ban" 'monitor.worst_counts_by_stage[0][0] = 0'
+is_refused private-field "$ban" 'monitor.shares_by_stage[0][0] = 1'
+is_refused private-field '' 'var moved = monitor.assign("bo"); moved.stage = 1'
 is_refused unmet-trait "$ban" 'monitor = json.decode<Monitor>("null")' 'import json'
 is_refused type-shape "$ban" '' 'locked port Experiment = Monitor { override_alarm }'
 
@@ -137,9 +141,12 @@ offered=$(stet doc acme/ratio_alarm --quiet | grep -Eo ' (fn|const) [A-Za-z0-9_.
  fn Monitor.assign
  fn Monitor.assign_bucket
  fn Monitor.check
+ fn Monitor.check_stages
  fn Monitor.checkpoint
  fn Monitor.new
  fn Monitor.override_alarm
+ fn Monitor.ramp
  fn Monitor.restore
+ fn Monitor.stage
  fn Monitor.status
  fn Plan.new" ] || { printf 'the public functions have changed, to:\n%s\n' "$offered"; exit 1; }

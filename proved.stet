@@ -82,8 +82,11 @@ pub fn restart(monitor: Monitor, plan: Plan) -> Monitor {
   // Nothing changes, except that an override is forgotten.
   claim if succeeds {
     result.plan == monitor.plan
+      and result.shares_by_stage == monitor.shares_by_stage
+      and result.counts_by_stage == monitor.counts_by_stage
       and result.counts == monitor.counts
       and result.p_value == monitor.p_value
+      and result.worst_counts_by_stage == monitor.worst_counts_by_stage
       and result.worst_counts == monitor.worst_counts
   }
 

@@ -1,6 +1,9 @@
 // Experiments whose shares change as they run.
+import json
 import ./helpers { plan_of }
-import ./ratio_alarm { Arm, Assignment, CheckError, Halted, Monitor, Plan, RampError }
+import ./ratio_alarm {
+  Arm, Assignment, CheckError, Checkpoint, Halted, Monitor, Plan, RampError, WrongPlan,
+}
 
 fn has_six_figures(actual: F64, wanted: F64) -> Bool { (actual / wanted - 1.0).abs() < 5e-6 }
 
@@ -159,4 +162,71 @@ test "the p-value is right when neither stage's factor fits a float" {
   expect monitor.check_stages(rows) == :watching and monitor.p_value == 1.0
   rows[1][0] = 1_240
   expect monitor.check_stages(rows) == :alarmed and has_six_figures(monitor.p_value, 6.25734e-22)
+}
+
+const saved_in_stage_2 = `{"name":"checkout","arms":[{"name":"old","share":990000},`
+  + `{"name":"new","share":10000}],"false_alarm_rate":0.001,"worst_counts":[],"counts":[],`
+  + `"stages":{"ramps":[[500000,500000],[990000,10000]],`
+  + `"worst_counts":[[104940,1060],[10400,9600],[0,0]],`
+  + `"counts":[[104940,1060],[10400,9600],[0,0]]}}`
+
+test "a restart keeps the stages, the alarm and each user's arm, but not the override" {
+  var monitor = alarmed_checkout()
+  monitor.override_alarm("a crawler")
+  monitor.ramp([990_000, 10_000])
+  expect json.encode(monitor.checkpoint()) == saved_in_stage_2
+
+  checkpoint = json.decode<Checkpoint>(saved_in_stage_2)
+  var restored = Monitor.restore(checkout_plan(), checkpoint)
+  expect restored.status() == :alarmed and restored.stage() == 2
+  expect restored.p_value == monitor.p_value
+  expect restored.worst_counts_by_stage == [[104_940, 1_060], [10_400, 9_600], [0, 0]]
+
+  restored.override_alarm("a crawler")
+  expect placed(restored.assign_bucket(505_000)) == ("new", 2, true)
+  expect placed(restored.assign_bucket(995_000)) == ("old", 2, true)
+  expect_unchanged(restored, monitor)
+  expect Monitor.restore(checkout_plan(500_000), checkpoint) fails WrongPlan.other_arms
+}
+
+test "a checkpoint from before there were stages is read as stage 0" {
+  saved = `{"name":"e","arms":[{"name":"a","share":500000},{"name":"b","share":500000}],`
+    + `"false_alarm_rate":0.001,"worst_counts":[5170,4830],"counts":[5170,4830]}`
+  arms = [Arm { name: "a", share: 500_000 }, Arm { name: "b", share: 500_000 }]
+  var monitor = Monitor.restore(Plan.new("e", arms, 0.001), json.decode<Checkpoint>(saved))
+  expect monitor.stage() == 0 and has_six_figures(monitor.p_value, 0.0173063)
+
+  monitor.ramp([800_000, 200_000])
+  expect monitor.check_stages([[5_170, 4_830], [8_140, 1_860]]) == :alarmed
+  expect has_six_figures(monitor.p_value, 0.000195048)
+}
+
+test "a checkpoint with shares or counts that would have been refused is refused" {
+  (good, bad, reason) = each(
+    ("[990000,10000]]", "[1000000,0]]", "arm new needs a positive share, not 0"),
+    ("[[500000,500000]", "[[500000,499999]", "the shares add up to 999999 parts, not 1000000"),
+    ("[[500000,500000]", "[[1000000]", "expected a share for each of 2 arms, but got 1"),
+    (",[990000,10000]]", "]", "expected a row of counts for each of 2 stages, but got 3"),
+    (",[0,0]]}", "]}", "expected a row of counts for each of 3 stages, but got 2"),
+    ("[0,0]],", "[0]],", "in stage 2, expected a count for each of 2 arms, but got 1"),
+    ("[0,0]],", "[0,-1]],", "in stage 2, arm new's count fell from 0 to -1"),
+    ("[0,0]],", "[1,0]],", "in stage 2, arm old's count fell from 1 to 0"),
+    (
+      "[0,0]]}",
+      "[0,9223372036854775807]]}",
+      "arm new's total over the stages is above 9223372036854775807",
+    ),
+    (`"counts":[],`, `"counts":[1,1],`, "expected a row of counts for each of 3 stages, but got 4"),
+    (`_counts":[],`, `_counts":[1,1],`, "expected a row of counts for each of 3 stages, but got 4"),
+  )
+
+  checkpoint = json.decode<Checkpoint>(saved_in_stage_2.replace(good, bad))
+  expect Monitor.restore(checkout_plan(), checkpoint) fails error and "{error}" == reason
+}
+
+// This is how a version from before ramps reads it, since a reader skips fields that it doesn't
+// know.
+test "a ramped checkpoint that has lost its stages is refused" {
+  checkpoint = Checkpoint { ..json.decode<Checkpoint>(saved_in_stage_2), stages: none }
+  expect Monitor.restore(checkout_plan(), checkpoint) fails CheckError.wrong_size(_)
 }

@@ -207,14 +207,23 @@ pub data Checkpoint {
   name: Text,
   arms: List<Arm>,
   false_alarm_rate: F64,
+  // After a ramp these are empty, and `stages` has the counts. So a version of this package that
+  // knows nothing of stages refuses the checkpoint, and doesn't forget an alarm that they raised.
   worst_counts: List<Int>,
   counts: List<Int>,
+  stages: SavedStages? = none,
+}
+
+// The shares that each ramp gave, and a row of each kind of count for every stage, from stage 0.
+pub data SavedStages {
+  ramps: List<List<Int>>,
+  worst_counts: List<List<Int>>,
+  counts: List<List<Int>>,
 }
 
 pub Checkpoint is Json
 
 pub fn Monitor.checkpoint(self) -> Checkpoint {
-  // A checkpoint can't hold stages yet. After a ramp it has no counts, so that it's refused.
   is_ramped = @stage() > 0
   Checkpoint {
     name: @plan.name,
@@ -222,7 +231,25 @@ pub fn Monitor.checkpoint(self) -> Checkpoint {
     false_alarm_rate: @plan.false_alarm_rate,
     worst_counts: if is_ramped { [] } else { copy @worst_counts },
     counts: if is_ramped { [] } else { copy @counts },
+    stages: if is_ramped { @saved_stages() } else { none },
   }
+}
+
+fn Monitor.saved_stages(self) -> SavedStages {
+  SavedStages {
+    ramps: copy @shares_by_stage[1..],
+    worst_counts: copy @worst_counts_by_stage,
+    counts: copy @counts_by_stage,
+  }
+}
+
+fn Checkpoint.all_stages(self) -> SavedStages {
+  @stages else SavedStages { ramps: [], worst_counts: [@worst_counts], counts: [@counts] }
+}
+
+// Whether it has counts both in its stages and beside them.
+fn Checkpoint.has_extra_row(self) -> Bool {
+  @stages is not none and not (@worst_counts.is_empty() and @counts.is_empty())
 }
 
 // How a plan differs from the one that a checkpoint was saved under.
@@ -238,21 +265,24 @@ WrongPlan is Shown {
   }
 }
 
-// Rebuilds a Monitor from its checkpoint and the same plan. If it had been overridden, it's
-// `:alarmed` again.
+// Rebuilds a Monitor from its checkpoint and the plan that it started with. If it had been
+// overridden, it's `:alarmed` again.
 pub fn Monitor.restore(take plan: Plan, checkpoint: Checkpoint) -> Monitor
-    fails WrongPlan | CheckError {
-  claim succeeds == (checkpoint.is_for(old plan) and checkpoint.has_valid_counts())
+    fails WrongPlan | RampError | CheckError {
+  spec saved = checkpoint.all_stages()
+
+  claim succeeds == (checkpoint.is_for(old plan) and checkpoint.is_valid_for(old plan))
   claim if succeeds {
     identical(result.plan, old plan)
-      and result.counts == checkpoint.counts
+      and result.shares_by_stage == [shares_in(old plan)] + saved.ramps
+      and result.counts_by_stage == saved.counts
       and result.status() != :overridden
   }
 
   claim if succeeds {
     result.p_value == min(
-      evidence.p_value_of([shares_in(result.plan)], [checkpoint.worst_counts]),
-      evidence.p_value_of([shares_in(result.plan)], [checkpoint.counts]),
+      evidence.p_value_of(result.shares_by_stage, saved.worst_counts),
+      evidence.p_value_of(result.shares_by_stage, saved.counts),
     )
   }
 
@@ -260,9 +290,19 @@ pub fn Monitor.restore(take plan: Plan, checkpoint: Checkpoint) -> Monitor
   if plan.arms != checkpoint.arms { fail WrongPlan.other_arms }
   if plan.false_alarm_rate != checkpoint.false_alarm_rate { fail WrongPlan.other_rate }
 
+  stages = checkpoint.all_stages()
+  if checkpoint.has_extra_row() {
+    fail CheckError.wrong_rows(WrongRows {
+      stages: stages.ramps.size + 1,
+      rows: stages.counts.size + 1,
+    })
+  }
+
+  // The ramps come first, since an alarm would refuse them.
   var monitor = Monitor.new(plan)
-  _ = monitor.check(checkpoint.worst_counts)
-  _ = monitor.check(checkpoint.counts)
+  for shares in stages.ramps { monitor.ramp(shares) }
+  _ = monitor.check_stages(stages.worst_counts)
+  _ = monitor.check_stages(stages.counts)
   monitor
 }
 
@@ -270,10 +310,14 @@ spec fn Checkpoint.is_for(self, plan: Plan) -> Bool {
   @name == plan.name and @arms == plan.arms and @false_alarm_rate == plan.false_alarm_rate
 }
 
-spec fn Checkpoint.has_valid_counts(self) -> Bool {
-  @counts.size == @arms.size
-    and @worst_counts.size == @arms.size
-    and every at, count in @worst_counts { 0 <= count <= @counts[at] }
+spec fn Checkpoint.is_valid_for(self, plan: Plan) -> Bool {
+  saved = @all_stages()
+  not @has_extra_row()
+    and (every shares in saved.ramps { fit_plan(shares, plan) })
+    and saved.worst_counts.size == saved.ramps.size + 1
+    and are_counts(saved.worst_counts, plan.arms.size)
+    and none_shrank(saved.worst_counts, saved.counts)
+    and totals_fit(saved.counts, plan.arms.size)
 }
 
 // Only a Monitor can make one of these, and nobody can change its tag.

@@ -93,3 +93,50 @@ test "with more than two arms, a sound split's chance of an alarm is still below
   expect chance < rate
   expect is_close(chance / reference, 1.0)
 }
+
+// An operator who looks before each ramp, and shrinks the small arm if it has had any users.
+fn next_shares(counts: [Int]) -> List<Int> {
+  if counts[0] > 0 { [500, 999_500] } else { [4_000, 996_000] }
+}
+
+fn monitor_ramped_by(rows: [List<Int>], rate: F64) -> Monitor {
+  var monitor = Monitor.new(plan_of([1_000, 999_000], rate))
+  for row in rows[..rows.size - 1] { monitor.ramp(next_shares(row)) }
+  monitor
+}
+
+// Like `chance_of_false_alarm`, over three of that operator's stages.
+fn chance_of_false_alarm_with_ramps(rate: F64, users_in_stage: Int) -> F64 {
+  var quiet = Map<List<List<Int>>, F64>(), alarmed = 0.0
+  quiet[[]] = 1.0
+  for user in 0..3 * users_in_stage {
+    var next = Map<List<List<Int>>, F64>()
+    for before, chance in quiet {
+      for arm in 0..2 {
+        var rows = copy before
+        if user % users_in_stage == 0 { rows.push([0, 0]) }
+        var monitor = monitor_ramped_by(rows, rate)
+        rows[monitor.stage()][arm] += 1
+        share = F64(monitor.shares_by_stage[monitor.stage()][arm]) / 1e6
+        if monitor.check_stages(rows) == :alarmed {
+          alarmed += chance * share
+        } else {
+          next.get_or_insert(rows, 0.0) += chance * share
+        }
+      }
+    }
+
+    quiet = next
+  }
+
+  alarmed
+}
+
+// The references are from a separate program, in exact fractions.
+test "with ramps that depend on the counts, the chance of a false alarm is still below the rate" {
+  (rate, reference) =
+    each((0.9, 0.0568052997965353), (0.5, 0.000902425653967851), (0.05, 3.94153144085576e-07))
+  chance = chance_of_false_alarm_with_ramps(rate, users_in_stage: 80)
+  expect chance < rate
+  expect is_close(chance / reference, 1.0)
+}

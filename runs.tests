@@ -1,7 +1,8 @@
 // Whole runs of a Monitor, by one caller and by several at once.
 import cores
-import ./helpers { plan_of }
-import ./ratio_alarm { Assignment, Bucket, CheckError, Checkpoint, Halted, Monitor, Status }
+import json
+import ./helpers { arms_of, plan_of }
+import ./ratio_alarm { Assignment, Bucket, CheckError, Checkpoint, Halted, Monitor, Plan, Status }
 
 // Each arm's count moves by one of these, so a few checks can shrink it or raise the alarm.
 type Move = Int where -3 <= it <= 150
@@ -52,8 +53,96 @@ test "a Monitor agrees with a plain model of the spec" (steps: List<Step>) {
   }
 }
 
+// The first arm's share, in tenths.
+type Tenths = Int where 1 <= it <= 9
+type StagedStep = check(u8, Move, Move) | ramp(Tenths) | assign(Bucket) | override_alarm | restart
+
+data ModelStage { tenths: Int, counts: List<Int> = [0, 0], worst: List<Int> = [0, 0] }
+
+fn ModelStage.log_factor(self) -> F64 {
+  (a, b, share) = (F64(@counts[0]), F64(@counts[1]), F64(@tenths) / 10.0)
+  (first, second) = (1000.0 * share, 1000.0 * (1.0 - share))
+  log_beta(first + a, second + b)
+    - log_beta(first, second)
+    - a * share.ln()
+    - b * (1.0 - share).ln()
+}
+
+// With two arms, a ramp hands the other arm the highest tenth of the buckets, one tenth at a time.
+fn ramp_tenths(edit arms: List<Int>, tenths: Int) {
+  while arms.count(arm => arm == 0) != tenths {
+    giver = if arms.count(arm => arm == 0) > tenths { 0 } else { 1 }
+    arms[arms.find_last_where(arm => arm == giver) else panic("it has a share")] = 1 - giver
+  }
+}
+
+test "a Monitor that ramps agrees with a plain model" (steps: List<StagedStep>) {
+  plan = plan_of([300_000, 700_000], 0.01)
+  var monitor = Monitor.new(plan), p_value = 1.0, status = Status.watching
+  var stages: List<ModelStage> = [ModelStage { tenths: 3 }]
+  var arms: List<Int> = [0, 0, 0, 1, 1, 1, 1, 1, 1, 1]
+  for step in steps {
+    match step {
+      :check(pick, more_a, more_b) => {
+        var grown = copy stages
+        grown[Int(pick) % stages.size].counts[0] += more_a
+        grown[Int(pick) % stages.size].counts[1] += more_b
+        rows = grown.map(stage => stage.counts)
+        if more_a < 0 or more_b < 0 {
+          expect monitor.check_stages(rows) fails :count_shrank(_) | :count_shrank_in_stage(_, _)
+        } else {
+          stages = grown
+          var evidence = 0.0
+          for stage in stages { evidence += stage.log_factor() }
+          p_value = min(p_value, (-evidence).exp())
+          if status == :watching and p_value < 0.01 { status = :alarmed }
+
+          // The model's rounding may differ, so it can't tell a new lowest p-value from a tie.
+          before = monitor.p_value
+          expect monitor.check_stages(rows) == status
+          if monitor.p_value < before {
+            for edit stage in stages { stage.worst = stage.counts }
+          }
+        }
+      }
+      :ramp(tenths) if status == :alarmed => {
+        expect monitor.ramp([tenths * 100_000, (10 - tenths) * 100_000]) fails :alarmed
+      }
+      :ramp(tenths) => {
+        monitor.ramp([tenths * 100_000, (10 - tenths) * 100_000])
+        stages.push(ModelStage { tenths })
+        ramp_tenths(edit arms, tenths)
+      }
+      :assign(bucket) if status == :alarmed => { expect monitor.assign_bucket(bucket) fails _ }
+      :assign(bucket) => {
+        assignment = monitor.assign_bucket(bucket)
+        expect assignment.position == arms[bucket / 100_000] and assignment.stage == stages.size - 1
+        expect assignment.is_after_override == (status == :overridden)
+      }
+      :override_alarm if status == :alarmed => {
+        monitor.override_alarm("a crawler")
+        status = :overridden
+      }
+      :override_alarm => { expect monitor.override_alarm("a crawler") fails _ }
+      :restart => {
+        monitor = Monitor.restore(plan, json.decode<Checkpoint>(json.encode(monitor.checkpoint())))
+        if status == :overridden { status = :alarmed }
+      }
+    }
+
+    expect monitor.status() == status
+    expect (monitor.p_value - p_value).abs() <= p_value * 1e-9 + 1e-300
+    expect monitor.counts_by_stage == stages.map(stage => stage.counts)
+    expect monitor.worst_counts_by_stage == stages.map(stage => stage.worst)
+    for arm in 0..2 {
+      expect monitor.counts[arm] == stages.sum(stage => stage.counts[arm])
+      expect monitor.worst_counts[arm] == stages.sum(stage => stage.worst[arm])
+    }
+  }
+}
+
 // This is how a server's requests and its checker can share one Monitor.
-locked port Experiment = Monitor { check, assign, status }
+locked port Experiment = Monitor { check, check_stages, ramp, assign, stage, status }
 
 type Outcome = assigned | refused | accepted | stale
 
@@ -79,6 +168,37 @@ test "checks that race with each other and with assignments can't lose the alarm
       expect outcomes[0] == (:accepted, :refused)
       expect outcomes[1] is (:accepted, :assigned | :refused) | (:stale, :refused)
       expect outcomes[2] is (:assigned, :assigned | :refused) | (:refused, :refused)
+      expect Experiment.status() == :alarmed
+    }
+  })
+}
+
+fn ramp_up() -> Bool {
+  Experiment.ramp([100_000, 900_000]) catch _ { return false }
+  true
+}
+
+// Ann's bucket in "checkout" is 260,829, so that ramp moves her.
+fn is_ann_placed_by_her_stage() -> Bool {
+  assignment = Experiment.assign("ann") catch _ { return Experiment.status() == :alarmed }
+  assignment.position == assignment.stage
+}
+
+test "of a ramp and an alarming check that race, just one is accepted" {
+  plan = Plan.new("checkout", arms_of([500_000, 500_000]), 0.001)
+  simulate(only: [], () => {
+    with Experiment = Monitor.new(plan) {
+      outcomes = cores.map([0, 1, 2], caller => match caller {
+        0 => ramp_up()
+        1 => send_counts([6_000, 5_000]) == :accepted
+        else => is_ann_placed_by_her_stage() and is_ann_placed_by_her_stage()
+      })
+
+      expect outcomes[0] != outcomes[1] and outcomes[2]
+      expect Experiment.stage() == Int(outcomes[0])
+
+      // The checker loses nothing by sending its counts again, with the new stage's row.
+      if outcomes[0] { _ = Experiment.check_stages([[6_000, 5_000], [0, 0]]) }
       expect Experiment.status() == :alarmed
     }
   })

@@ -127,18 +127,17 @@ pub fn Monitor.check(edit self, counts: [Int]) -> Status fails CheckError {
 
 // Like `check`, with a row of running counts for every stage so far. Count each user once, in the
 // stage and arm of their first assignment.
-pub fn Monitor.check_stages(edit self, take rows: List<List<Int>>) -> Status fails CheckError {
-  claim succeeds
-    == (none_shrank(old @counts_by_stage, old rows) and totals_fit(old rows, @plan.arms.size))
+pub fn Monitor.check_stages(edit self, rows: [List<Int>]) -> Status fails CheckError {
+  claim succeeds == (none_shrank(old @counts_by_stage, rows) and totals_fit(rows, @plan.arms.size))
 
   claim if fails { identical(self, old self) }
-  claim if succeeds { @counts_by_stage == old rows and result == @status() }
+  claim if succeeds { @counts_by_stage == rows and result == @status() }
   claim if succeeds {
-    @p_value == min(old @p_value, evidence.p_value_of(@shares_by_stage, old rows))
+    @p_value == min(old @p_value, evidence.p_value_of(@shares_by_stage, rows))
   }
 
   claim @worst_counts_by_stage
-    == if @p_value < old @p_value { old rows } else { old @worst_counts_by_stage }
+    == if @p_value < old @p_value { rows } else { old @worst_counts_by_stage }
 
   totals = accepted_totals(@plan, @counts_by_stage, rows)
   p_value = evidence.p_value_of(@shares_by_stage, rows)

@@ -20,6 +20,27 @@ fn main() {
   many[arms - 2] -= 4_451_020_555
   many[arms - 1] += 4_451_020_555
   expect_alarm(plan, many, reference: 3.34763375591113e-4)
+
+  expect_largest_ramp()
+}
+
+// A million arms can't change their shares, so the ramp that moves the most arms has half as many.
+fn expect_largest_ramp() {
+  half = arms / 2
+  plan = Plan.new("ramped", List.filled_by(half, at => Arm { name: "{at}", share: 2 }), 0.001)
+  var monitor = Monitor.new(plan)
+  monitor.ramp(List.filled_by(half, at => if at < half / 2 { 1 } else { 3 }))
+  status = monitor.check_stages(monitor.shares_by_stage.map(row => row.map(share => share * 1_000)))
+  if status != :watching { fail Failed { what: "a sound ramp was {status}" } }
+
+  restored = Monitor.restore(plan, json.decode<Checkpoint>(json.encode(monitor.checkpoint())))
+  for bucket in 0..1_000_000 {
+    is_freed = bucket < half and bucket % 2 == 1
+    position = restored.assign_bucket(bucket).position
+    if position != bucket / 2 + if is_freed { half / 2 } else { 0 } {
+      fail Failed { what: "after the ramp, bucket {bucket} went to arm {position}" }
+    }
+  }
 }
 
 fn expect_alarm(plan: Plan, counts: [Int], reference: F64) {

@@ -17,7 +17,7 @@ type Run { start: Int, end: Int, arm: Int }
 // Which arm has each bucket.
 pub type Split { pub readonly shares: List<Int>, runs: List<Run> }
   claim are_valid_shares(@shares)
-  claim cover(@runs, 1_000_000)
+  claim are_in_order(@runs) and end_of(@runs) == 1_000_000
   claim every run in @runs { 0 <= run.arm < @shares.size }
   claim every arm, share in @shares { buckets_in(@runs, arm) == share }
 
@@ -29,7 +29,17 @@ pub fn Split.new(shares: [Int]) -> Split {
 
   var runs = List<Run>(), start = 0
   for arm, share in shares {
-    runs.push(Run { start, end: start + share, arm })
+    invariant start == shares[..arm].sum() and are_in_order(runs) and end_of(runs) == start
+    invariant runs.size == arm
+    invariant every at, run in runs {
+      run.arm == at and run.start == shares[..at].sum() and run.end == run.start + shares[at]
+    }
+
+    invariant every at in 0..shares.size {
+      buckets_in(runs, at) == if at < arm { shares[at] } else { 0 }
+    }
+
+    append(edit runs, start, start + share, arm)
     start += share
   }
 
@@ -53,23 +63,120 @@ pub fn Split.ramped(self, shares: [Int]) -> Split {
   // How many of each arm's old buckets are in the runs that are still to come.
   var higher = copy @shares
   var runs = List<Run>(), taker = 0
-  for run in @runs {
+  prove every arm in 0..shares.size { owed[arm] == shares[arm] - @shares[arm] }
+  proof sum_of_differences(owed, shares, @shares)
+  for done, run in @runs {
+    invariant owed.size == shares.size and higher.size == shares.size
+    invariant are_in_order(runs) and end_of(runs) == end_of(@runs[..done])
+    invariant every made in runs { 0 <= made.arm < shares.size }
+    invariant every arm in 0..shares.size { higher[arm] == buckets_in(@runs[done..], arm) }
+    invariant every arm in 0..shares.size {
+      0 <= higher[arm] <= @shares[arm] and -owed[arm] <= higher[arm]
+    }
+
+    invariant every arm in 0..shares.size {
+      buckets_in(runs, arm) + higher[arm] + owed[arm] == shares[arm]
+    }
+
+    invariant are_owed(owed, @shares, shares, taker)
+    invariant moved_fairly(@runs, runs, @shares, shares)
+
+    prove every arm in 0..shares.size {
+      buckets_in(@runs[done..], arm)
+        == buckets_in(@runs[done + 1..], arm) + if arm == run.arm { run.end - run.start } else { 0 }
+    }
+
+    prove buckets_in(@runs[done + 1..], run.arm) >= 0
     higher[run.arm] -= run.end - run.start
     freed = max(0, -owed[run.arm] - higher[run.arm])
     var start = run.end - freed
-    if start > run.start { runs.push(Run { ..run, end: start }) }
+    if start > run.start { append(edit runs, run.start, start, run.arm) }
 
     while start < run.end {
-      while owed[taker] <= 0 { taker += 1 }
+      invariant owed.size == shares.size and run.start <= start <= run.end
+      invariant are_in_order(runs) and end_of(runs) == start
+      invariant every made in runs { 0 <= made.arm < shares.size }
+      invariant every arm in 0..shares.size {
+        -owed[arm] <= higher[arm] + if arm == run.arm { run.end - start } else { 0 }
+      }
+
+      invariant start == run.end or -owed[run.arm] == higher[run.arm] + run.end - start
+      invariant every arm in 0..shares.size {
+        buckets_in(runs, arm)
+            + higher[arm]
+            + owed[arm]
+            + (if arm == run.arm { run.end - start } else { 0 })
+          == shares[arm]
+      }
+
+      invariant are_owed(owed, @shares, shares, taker)
+      invariant moved_fairly(@runs, runs, @shares, shares)
+      decreases run.end - start
+
+      proof some_arm_is_owed(owed, run.arm)
+      while owed[taker] <= 0 {
+        invariant 0 <= taker < owed.size and every arm in 0..taker { owed[arm] <= 0 }
+        decreases owed.size - taker
+
+        taker += 1
+      }
+
       moved = min(run.end - start, owed[taker])
-      runs.push(Run { start, end: start + moved, arm: taker })
+      append(edit runs, start, start + moved, taker)
       owed[taker] -= moved
       owed[run.arm] += moved
       start += moved
     }
   }
 
+  prove every arm in 0..shares.size { higher[arm] == 0 and owed[arm] >= 0 }
+  prove every arm in 0..shares.size { owed[arm] == 0 }
   Split { shares, runs }
+}
+
+fn append(edit runs: List<Run>, start: Int, end: Int, arm: Int) {
+  proved require are_in_order(runs) and end_of(runs) == start and start < end
+
+  claim runs == old runs + [Run { start, end, arm }]
+  claim are_in_order(runs) and end_of(runs) == end
+  claim every other: Int {
+    buckets_in(runs, other)
+      == buckets_in(old runs, other) + if other == arm { end - start } else { 0 }
+  }
+
+  runs.push(Run { start, end, arm })
+}
+
+spec fn are_owed(owed: [Int], before: [Int], after: [Int], taker: Int) -> Bool {
+  owed.size == before.size
+    and after.size == before.size
+    and owed.sum() == 0
+    and 0 <= taker < owed.size
+    and (every arm in 0..owed.size {
+      min(0, after[arm] - before[arm]) <= owed[arm] <= max(0, after[arm] - before[arm])
+    })
+    and every arm in 0..taker { owed[arm] <= 0 }
+}
+
+spec fn moved_fairly(old_runs: [Run], runs: [Run], before: [Int], after: [Int]) -> Bool {
+  every from in old_runs {
+    every to in runs {
+      if from.start < to.end and to.start < from.end { may_move(from.arm, to.arm, before, after) }
+    }
+  }
+}
+
+proof fn sum_of_differences(differences: [Int], a: [Int], b: [Int]) {
+  require differences.size == a.size, a.size == b.size
+  require every at in 0..a.size { differences[at] == a[at] - b[at] }
+
+  claim differences.sum() == a.sum() - b.sum()
+}
+
+proof fn some_arm_is_owed(owed: [Int], giver: Int) {
+  require owed.sum() == 0, 0 <= giver < owed.size, owed[giver] < 0
+
+  claim any arm in 0..owed.size { owed[arm] > 0 }
 }
 
 // A user stays in their arm, or else goes from one whose share fell to one whose share rose.
@@ -85,6 +192,7 @@ pub spec fn may_move(from: Int, to: Int, before: [Int], after: [Int]) -> Bool {
 // Returns the position of the arm that has this bucket.
 pub fn Split.arm_at(self, bucket: Bucket) -> Int {
   claim 0 <= result < @shares.size
+  claim any run in @runs { run.start <= bucket < run.end and run.arm == result }
 
   @runs[@runs.partition_point(run => run.end <= bucket)].arm
 }
@@ -94,6 +202,25 @@ pub proof fn arm_gets_its_share(split: Split, arm: Int) {
   require 0 <= arm < split.shares.size
 
   claim range_list(0, 1_000_000).count(bucket => split.has_bucket(arm, bucket)) == split.shares[arm]
+
+  runs_hold_their_buckets(split, arm, split.runs.size)
+}
+
+proof fn runs_hold_their_buckets(split: Split, arm: Int, done: Int) {
+  require 0 <= done <= split.runs.size
+  decreases done
+
+  claim range_list(0, end_of(split.runs[..done])).count(bucket => split.has_bucket(arm, bucket))
+    == buckets_in(split.runs[..done], arm)
+
+  if done > 0 {
+    run = split.runs[done - 1]
+    runs_hold_their_buckets(split, arm, done - 1)
+    range_list_join(0, run.start, run.end)
+    prove every bucket in run.start..run.end { split.has_bucket(arm, bucket) == (run.arm == arm) }
+    prove range_list(run.start, run.end).count(bucket => split.has_bucket(arm, bucket))
+      == if run.arm == arm { run.end - run.start } else { 0 }
+  }
 }
 
 pub spec fn Split.has_bucket(self, arm: Int, bucket: Int) -> Bool {
@@ -107,13 +234,19 @@ pub spec fn Split.is_consecutive(self) -> Bool {
   }
 }
 
-// The runs are in order, and have each bucket below `end` once.
-spec fn cover(runs: [Run], end: Int) -> Bool {
-  (every at, run in runs { run.start == end_of(runs[..at]) and run.start < run.end })
-    and end_of(runs) == end
+// The first run starts at 0, and each of the others where the one before it ends.
+spec fn are_in_order(runs: [Run]) -> Bool {
+  (runs.is_empty() or runs[0].start == 0)
+    and (every run in runs { 0 <= run.start < run.end <= end_of(runs) })
+    and (every at in 1..runs.size { runs[at].start == runs[at - 1].end })
+    and every i in 0..runs.size {
+      every j in 0..i { runs[j].end <= runs[i].start }
+    }
 }
 
-spec fn end_of(runs: [Run]) -> Int { runs.last()?.end else 0 }
+spec fn end_of(runs: [Run]) -> Int {
+  if runs.is_empty() { 0 } else { runs[runs.size - 1].end }
+}
 
 spec fn buckets_in(runs: [Run], arm: Int) -> Int {
   runs.sum(run => if run.arm == arm { run.end - run.start } else { 0 })

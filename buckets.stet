@@ -189,6 +189,30 @@ pub spec fn may_move(from: Int, to: Int, before: [Int], after: [Int]) -> Bool {
       and after[to] > before[to])
 }
 
+// The split that comes of starting with the first of these shares, and ramping to each of the rest.
+pub spec fn split_after(stages: [List<Int>]) -> Split? {
+  decreases stages.size
+
+  if stages.is_empty() { return none }
+  shares = stages[stages.size - 1]
+  if shares.size > 1_000_000 or not are_valid_shares(shares) { return none }
+  if stages.size == 1 { return first_split(shares) }
+  next_split(try split_after(stages[..stages.size - 1]), shares)
+}
+
+// These two are optional because a proof allows that a call may run out of memory.
+fn first_split(shares: [Int]) -> Split? {
+  proved require are_valid_shares(shares)
+
+  Split.new(shares)
+}
+
+fn next_split(split: Split, shares: [Int]) -> Split? {
+  proved require are_valid_shares(shares)
+
+  if shares.size == split.shares.size { split.ramped(shares) } else { none }
+}
+
 // Returns the position of the arm that has this bucket.
 pub fn Split.arm_at(self, bucket: Bucket) -> Int {
   claim 0 <= result < @shares.size

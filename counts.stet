@@ -106,3 +106,14 @@ pub spec fn are_totals(totals: [Int], rows: [List<Int>]) -> Bool {
 }
 
 pub spec fn total_of(rows: [List<Int>], arm: Int) -> Int { rows.sum(row => row.get(arm) else 0) }
+
+pub proof fn totals_never_fall(before: [List<Int>], after: [List<Int>], arm: Int) {
+  require none_shrank(before, after)
+  decreases before.size
+
+  claim total_of(before, arm) <= total_of(after, arm)
+
+  if before.size > 0 {
+    totals_never_fall(before[..before.size - 1], after[..after.size - 1], arm)
+  }
+}

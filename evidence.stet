@@ -76,6 +76,7 @@ fn log_evidence(shares: [Int], counts: [Int]) -> F64 {
   users = counts.sum(count => i128(count))
   var evidence = Sum {}
   for at, share in shares {
+    prove 0 < share <= 1_000_000
     prior = from_parts(i128(prior_users) * share)
     observed = prior + F64(counts[at])
     expected = from_parts((users + prior_users) * share)

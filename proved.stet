@@ -37,6 +37,13 @@ pub fn run(edit monitor: Monitor, calls: [Call]) -> List<Assignment> {
   claim monitor.plan == old monitor.plan
   claim every at, count in monitor.counts { count >= (old monitor.counts)[at] }
 
+  // Only a ramp changes the shares or anyone's arm, and no stage is ever rewritten.
+  claim (old monitor.shares_by_stage).is_prefix_of(monitor.shares_by_stage)
+  claim if not has_ramp(calls) {
+    monitor.shares_by_stage == old monitor.shares_by_stage
+      and every bucket: Bucket { monitor.arm_at(bucket) == (old monitor).arm_at(bucket) }
+  }
+
   // Nobody is turned away before the alarm, or tagged.
   claim if monitor.status() == :watching {
     result.size == calls.count(is_assignment)
@@ -74,6 +81,10 @@ spec fn has_override(calls: [Call]) -> Bool {
   any call in calls { call is :override_alarm(_) }
 }
 
+spec fn has_ramp(calls: [Call]) -> Bool {
+  any call in calls { call is :ramp(_) }
+}
+
 // Saves a monitor's checkpoint as JSON, reads it back, and restores it under any plan.
 pub fn restart(monitor: Monitor, plan: Plan) -> Monitor {
   // It works with the monitor's own plan, and with no other.
@@ -90,6 +101,11 @@ pub fn restart(monitor: Monitor, plan: Plan) -> Monitor {
       and result.worst_counts == monitor.worst_counts
   }
 
+  // Every user keeps their arm.
+  claim if succeeds {
+    every bucket: Bucket { result.arm_at(bucket) == monitor.arm_at(bucket) }
+  }
+
   // It neither clears an alarm nor raises one.
   claim if succeeds {
     result.status() == if monitor.status() == :watching { :watching } else { :alarmed }
@@ -100,5 +116,7 @@ pub fn restart(monitor: Monitor, plan: Plan) -> Monitor {
   prove identical(checkpoint, monitor.checkpoint())
   restored = Monitor.restore(plan, checkpoint)
   prove identical(restored.plan, monitor.plan)
+  prove identical(restored.shares_by_stage, monitor.shares_by_stage)
+  prove restored.p_value == monitor.p_value
   restored
 }

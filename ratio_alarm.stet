@@ -48,6 +48,7 @@ pub unique type Monitor {
   claim @shares_by_stage.size > 0 and @shares_by_stage[0] == shares_in(@plan)
   claim every shares in @shares_by_stage { fit_plan(shares, @plan) }
   claim @split.shares == @shares_by_stage[@shares_by_stage.size - 1]
+  claim buckets.split_after(@shares_by_stage) == @split
   claim if @shares_by_stage.size == 1 { @split.is_consecutive() }
   claim @counts_by_stage.size == @shares_by_stage.size
   claim are_counts(@counts_by_stage, @plan.arms.size)
@@ -180,6 +181,17 @@ pub fn Monitor.ramp(edit self, shares: [Int]) fails RampError {
       and @worst_counts_by_stage == old @worst_counts_by_stage + [List.filled(shares.size, 0)]
   }
 
+  claim if succeeds {
+    every bucket: Bucket {
+      buckets.may_move(
+        (old self).arm_at(bucket),
+        @arm_at(bucket),
+        @shares_by_stage[@stage() - 1],
+        shares,
+      )
+    }
+  }
+
   if shares.size != @plan.arms.size {
     fail :wrong_size(WrongShares { arms: @plan.arms.size, shares: shares.size })
   }
@@ -223,6 +235,11 @@ pub data SavedStages {
 pub Checkpoint is Json
 
 pub fn Monitor.checkpoint(self) -> Checkpoint {
+  claim result.is_for(@plan) and result.is_valid_for(@plan)
+  claim [shares_in(@plan)] + result.all_stages().ramps == @shares_by_stage
+  claim result.all_stages().counts == @counts_by_stage
+    and result.all_stages().worst_counts == @worst_counts_by_stage
+
   is_ramped = @stage() > 0
   Checkpoint {
     name: @plan.name,
@@ -285,6 +302,13 @@ pub fn Monitor.restore(take plan: Plan, checkpoint: Checkpoint) -> Monitor
     )
   }
 
+  claim if succeeds
+      and result.p_value == evidence.p_value_of(result.shares_by_stage, saved.worst_counts) {
+    if result.p_value < 1.0 or are_zero(saved.worst_counts) {
+      result.worst_counts_by_stage == saved.worst_counts
+    }
+  }
+
   if plan.name != checkpoint.name { fail WrongPlan.other_name }
   if plan.arms != checkpoint.arms { fail WrongPlan.other_arms }
   if plan.false_alarm_rate != checkpoint.false_alarm_rate { fail WrongPlan.other_rate }
@@ -295,6 +319,18 @@ pub fn Monitor.restore(take plan: Plan, checkpoint: Checkpoint) -> Monitor
       stages: stages.ramps.size + 1,
       rows: stages.counts.size + 1,
     })
+  }
+
+  prove if none_shrank(stages.worst_counts, stages.counts) {
+    every arm in 0..plan.arms.size {
+      counts.total_of(stages.worst_counts, arm) <= counts.total_of(stages.counts, arm)
+    }
+  } by {
+    prove every arm in 0..plan.arms.size {
+      counts.total_of(stages.worst_counts, arm) <= counts.total_of(stages.counts, arm)
+    } by {
+      counts.totals_never_fall(stages.worst_counts, stages.counts, arm)
+    }
   }
 
   // The ramps come first, since an alarm would refuse them.
@@ -358,8 +394,10 @@ pub fn Monitor.assign_bucket(self, bucket: Bucket) -> Assignment fails Halted {
   Assignment { arm: @plan.arms[position].name, position, stage: @stage(), is_after_override }
 }
 
-spec fn Monitor.is_assignment_for(self, bucket: Int, assignment: Assignment) -> Bool {
-  @split.has_bucket(assignment.position, bucket)
+internal spec fn Monitor.arm_at(self, bucket: Bucket) -> Int { @split.arm_at(bucket) }
+
+spec fn Monitor.is_assignment_for(self, bucket: Bucket, assignment: Assignment) -> Bool {
+  assignment.position == @arm_at(bucket)
     and assignment.arm == @plan.arms[assignment.position].name
     and assignment.stage == @shares_by_stage.size - 1
     and assignment.is_after_override == (@override_reason is not none)

@@ -29,7 +29,6 @@ pub fn Split.new(shares: [Int]) -> Split {
 
   var runs = List<Run>(), start = 0
   for arm, share in shares {
-    invariant start == shares[..arm].sum() and are_in_order(runs) and end_of(runs) == start
     invariant runs.size == arm
     invariant every at, run in runs {
       run.arm == at and run.start == shares[..at].sum() and run.end == run.start + shares[at]
@@ -63,21 +62,19 @@ pub fn Split.ramped(self, shares: [Int]) -> Split {
   // How many of each arm's old buckets are in the runs that are still to come.
   var higher = copy @shares
   var runs = List<Run>(), taker = 0
-  prove every arm in 0..shares.size { owed[arm] == shares[arm] - @shares[arm] }
-  proof sum_of_differences(owed, shares, @shares)
   for done, run in @runs {
-    invariant owed.size == shares.size and higher.size == shares.size
     invariant are_in_order(runs) and end_of(runs) == end_of(@runs[..done])
-    invariant every made in runs { 0 <= made.arm < shares.size }
     invariant every arm in 0..shares.size { higher[arm] == buckets_in(@runs[done..], arm) }
     invariant every arm in 0..shares.size {
       0 <= higher[arm] <= @shares[arm] and -owed[arm] <= higher[arm]
     }
 
+    // What an arm has been given, has still to come and is owed always makes up its new share.
     invariant every arm in 0..shares.size {
       buckets_in(runs, arm) + higher[arm] + owed[arm] == shares[arm]
     }
 
+    // The debts cancel out, so a freed bucket always finds a taker, whose share rose.
     invariant are_owed(owed, @shares, shares, taker)
     invariant moved_fairly(@runs, runs, @shares, shares)
 
@@ -88,12 +85,13 @@ pub fn Split.ramped(self, shares: [Int]) -> Split {
 
     prove buckets_in(@runs[done + 1..], run.arm) >= 0
     higher[run.arm] -= run.end - run.start
+
+    // The arm gives up only what its higher runs can't cover.
     freed = max(0, -owed[run.arm] - higher[run.arm])
     var start = run.end - freed
     if start > run.start { append(edit runs, run.start, start, run.arm) }
 
     while start < run.end {
-      invariant owed.size == shares.size and run.start <= start <= run.end
       invariant are_in_order(runs) and end_of(runs) == start
       invariant every made in runs { 0 <= made.arm < shares.size }
       invariant every arm in 0..shares.size {
@@ -147,6 +145,7 @@ fn append(edit runs: List<Run>, start: Int, end: Int, arm: Int) {
   runs.push(Run { start, end, arm })
 }
 
+// Only an arm whose share rose is owed buckets, and those before `taker` have had theirs.
 spec fn are_owed(owed: [Int], before: [Int], after: [Int], taker: Int) -> Bool {
   owed.size == before.size
     and after.size == before.size
@@ -164,13 +163,6 @@ spec fn moved_fairly(old_runs: [Run], runs: [Run], before: [Int], after: [Int]) 
       if from.start < to.end and to.start < from.end { may_move(from.arm, to.arm, before, after) }
     }
   }
-}
-
-proof fn sum_of_differences(differences: [Int], a: [Int], b: [Int]) {
-  require differences.size == a.size, a.size == b.size
-  require every at in 0..a.size { differences[at] == a[at] - b[at] }
-
-  claim differences.sum() == a.sum() - b.sum()
 }
 
 proof fn some_arm_is_owed(owed: [Int], giver: Int) {
@@ -241,9 +233,6 @@ proof fn runs_hold_their_buckets(split: Split, arm: Int, done: Int) {
     run = split.runs[done - 1]
     runs_hold_their_buckets(split, arm, done - 1)
     range_list_join(0, run.start, run.end)
-    prove every bucket in run.start..run.end { split.has_bucket(arm, bucket) == (run.arm == arm) }
-    prove range_list(run.start, run.end).count(bucket => split.has_bucket(arm, bucket))
-      == if run.arm == arm { run.end - run.start } else { 0 }
   }
 }
 

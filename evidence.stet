@@ -16,6 +16,8 @@ import ./plan { are_valid_shares, total_parts }
 // weight keeps the false-alarm rate. A heavier one finds slight skews sooner and gross ones later.
 const prior_users = 1_000
 
+type Share = Int where 0 < it <= total_parts
+
 // Returns the p-value of these counts by themselves: 1 over the product of the stages' Bayes
 // factors, and at most 1. Both lists have a row for each stage.
 pub fn p_value_of(shares: [List<Int>], counts: [List<Int>]) -> F64 {
@@ -75,8 +77,8 @@ fn log_evidence(shares: [Int], counts: [Int]) -> F64 {
 
   users = counts.sum(count => i128(count))
   var evidence = Sum {}
-  for at, share in shares {
-    prove 0 < share <= 1_000_000
+  for at in 0..shares.size {
+    share: Share = shares[at]
     prior = from_parts(i128(prior_users) * share)
     observed = prior + F64(counts[at])
     expected = from_parts((users + prior_users) * share)

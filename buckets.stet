@@ -132,17 +132,29 @@ pub fn Split.ramped(self, shares: [Int]) -> Split {
   Split { shares, runs }
 }
 
+// Joins a run to the one before if they have the same arm, so that runs don't pile up over many
+// ramps.
 fn append(edit runs: List<Run>, start: Int, end: Int, arm: Int) {
   proved require are_in_order(runs) and end_of(runs) == start and start < end
 
-  claim runs == old runs + [Run { start, end, arm }]
+  claim runs
+    == if (old runs).last() is some(last) and last.arm == arm {
+      (old runs)[..old runs.size - 1] + [Run { ..last, end }]
+    } else {
+      old runs + [Run { start, end, arm }]
+    }
+
   claim are_in_order(runs) and end_of(runs) == end
   claim every other: Int {
     buckets_in(runs, other)
       == buckets_in(old runs, other) + if other == arm { end - start } else { 0 }
   }
 
-  runs.push(Run { start, end, arm })
+  if runs.size > 0 and runs[runs.size - 1].arm == arm {
+    runs[runs.size - 1].end = end
+  } else {
+    runs.push(Run { start, end, arm })
+  }
 }
 
 // Only an arm whose share rose is owed buckets, and those before `taker` have had theirs.

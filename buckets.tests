@@ -112,3 +112,10 @@ test "ramps agree with that model on every single bucket" {
   set_time_limit(120s)
   expect_ramps_to_match_model(seed: 1, arm_count: 5, ramps: 3, block: 1)
 }
+
+// Each ramp reads every run, and a restart replays every ramp, so spare runs would slow it down.
+test "small ramps don't leave an arm's buckets in pieces" {
+  var split = Split.new([1, 999_999])
+  for share in 2..=1_000 { split = split.ramped([share, 1_000_000 - share]) }
+  expect split.runs.size == 3
+}

@@ -56,6 +56,11 @@ prints 'assignment has stopped, because the traffic split looks broken' "$ban" '
 is_refused over-limits "$ban" "$override"
 is_refused over-limits 'nobody may use other opt-outs' "$override"
 
+# A ramp is no way around the alarm or the tag. This one moves ann, whose bucket is 260,829.
+ramp='monitor.ramp([100_000, 900_000]) catch _ {}'
+prints 'assignment has stopped, because the traffic split looks broken' "$ban" "$ramp"
+prints 'b true' '' "$override; $ramp"
+
 # A server shares the monitor through a wrapper and a port of its own, as README.md describes. The
 # wrapper's `resume` runs the code $1.
 wrapper() {

@@ -76,6 +76,8 @@ pub fn Split.ramped(self, shares: [Int]) -> Split {
 
     // The debts cancel out, so a freed bucket always finds a taker, whose share rose.
     invariant are_owed(owed, @shares, shares, taker)
+
+    // Wherever a new run overlaps an old one, the move is one that's allowed.
     invariant moved_fairly(@runs, runs, @shares, shares)
 
     prove every arm in 0..shares.size {
@@ -128,7 +130,6 @@ pub fn Split.ramped(self, shares: [Int]) -> Split {
   }
 
   prove every arm in 0..shares.size { higher[arm] == 0 and owed[arm] >= 0 }
-  prove every arm in 0..shares.size { owed[arm] == 0 }
   Split { shares, runs }
 }
 

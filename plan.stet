@@ -53,7 +53,8 @@ pub fn Plan.new(name: Str, arms: [Arm], false_alarm_rate: F64) -> Plan fails Pla
 }
 
 pub fn shares_in(plan: Plan) -> List<Int> {
-  claim are_valid_shares(result)
+  claim are_valid_shares(result) and result.size == plan.arms.size
+  claim every at, arm in plan.arms { result[at] == arm.share }
 
   plan.arms.map(arm => arm.share)
 }

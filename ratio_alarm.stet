@@ -260,6 +260,13 @@ fn Monitor.saved_stages(self) -> SavedStages {
 }
 
 fn Checkpoint.all_stages(self) -> SavedStages {
+  claim if @stages is some(stages) { result == stages }
+  claim if @stages is none {
+    result.ramps.is_empty()
+      and result.worst_counts == [@worst_counts]
+      and result.counts == [@counts]
+  }
+
   @stages else SavedStages { ramps: [], worst_counts: [@worst_counts], counts: [@counts] }
 }
 
@@ -347,7 +354,7 @@ spec fn Checkpoint.is_for(self, plan: Plan) -> Bool {
 
 spec fn Checkpoint.is_valid_for(self, plan: Plan) -> Bool {
   saved = @all_stages()
-  not @has_extra_row()
+  (@stages is none or @worst_counts.size + @counts.size == 0)
     and (every shares in saved.ramps { fit_plan(shares, plan) })
     and saved.worst_counts.size == saved.ramps.size + 1
     and are_counts(saved.worst_counts, plan.arms.size)

@@ -15,12 +15,10 @@ None.
 
 ## Other rules
 - A user's bucket is the XXH64 of their id, seeded with the XXH64 of the plan's name, modulo 1,000,000. In stage 0, arms take consecutive buckets in the plan's order. Changing either would move users in running experiments.
-- At a ramp, an arm whose share falls by n gives up its n highest buckets. Those go, lowest first, to the arms whose shares rise, filling each in the plan's order. A restart works the buckets out again, so changing this would move users too.
-- A ramp is refused, and changes nothing, if there isn't one share for each arm, if the shares aren't positive or don't add up to 1,000,000, or if the monitor is alarmed. It gives the first of those reasons that applies.
-- A check is rejected whole if it doesn't have one row for each stage and one count in it for each arm, or if an arm's total over the stages is above 2^63 - 1.
-- A check's p-value is 1 over the product of the stages' Bayes factors, and at most 1.
+- A restart works out each arm's buckets again from the ramps, so changing which buckets a ramp moves would move users too.
+- A refused ramp gives the first reason that applies: the number of shares, a share that isn't positive, their total, and then the alarm.
 - A rejected check names the stage at fault only once there has been a ramp. It then fails with `:count_shrank_in_stage` or `:wrong_size_in_stage`, in place of `:count_shrank` or `:wrong_size`.
-- A checkpoint that holds shares or counts which would have been refused is refused. One with no stages is read as stage 0 alone.
+- After a ramp, a checkpoint's own `counts` and `worst_counts` are empty, and its `stages` has them. One that has both is refused.
 - A bucket outside 0 to 999,999 panics in the caller of `assign_bucket`. `Bucket.of(n)` tests one first.
 - Counts start at zero, so a negative count is rejected as one that shrank.
 - A second override fails, and the first one's reason is kept in `override_reason`. Any text will do as a reason.

@@ -1,24 +1,29 @@
 # Notes
 ## Open questions
-None.
+- **Should an undo open a stage?** The ticket doesn't say. Here it does, as a ramp would, so the next check needs one more row. Dropping the undone stage would lose its evidence and its late logs, against rules 1 to 3. The alternative is to keep its row, and count new users in the row of the stage before that ramp.
 
 ## Rules that must always hold
-1. The p-value that I'm shown never rises from one check to the next. No ramp or restart raises it, or clears an alarm.
-2. If my split is sound, my chance of ever getting an alarm is below the rate that I declared, however often I check and however I ramp, even after looking at the counts.
+1. The p-value that I'm shown never rises from one check to the next. No ramp, undo or restart raises it, or clears an alarm.
+2. If my split is sound, my chance of ever getting an alarm is below the rate that I declared, however often I check and however I ramp or undo, even after looking at the counts.
 3. A check in which any arm's count has shrunk, in any stage, is rejected, and changes nothing.
 4. The alarm fires as soon as the p-value passes my rate. From then on that monitor assigns nobody, unless the override has been used.
 5. Every assignment made after an override says so, and no other does.
 6. If my limits forbid the override, a program that uses it doesn't build.
 7. In every stage, every arm's share is positive, the shares add up to exactly 1,000,000 parts, and each arm is given exactly its share.
-8. A restart from my latest checkpoint neither clears an alarm nor raises one, and gives every user the same arm. A checkpoint is refused under any plan but the one that its experiment started with.
-9. Only a ramp changes shares. It moves a user only from an arm whose share fell to an arm whose share rose.
+8. A restart from my latest checkpoint neither clears an alarm nor raises one, gives every user the same arm, and leaves the same ramps to undo. A checkpoint is refused under any plan but the one that its experiment started with.
+9. Only a ramp or an undo changes shares. Either moves a user only from an arm whose share fell to an arm whose share rose.
+10. After an undo, every user has exactly the arm that they had just before the ramp that it undid.
+11. A refused undo changes nothing.
 
 ## Other rules
 - A user's bucket is the XXH64 of their id, seeded with the XXH64 of the plan's name, modulo 1,000,000. In stage 0, arms take consecutive buckets in the plan's order. Changing either would move users in running experiments.
-- A restart works out each arm's buckets again from the ramps, so changing which buckets a ramp moves would move users too.
+- A restart works out each arm's buckets again from the ramps, and so does an undo, so changing which buckets a ramp moves would move users too.
 - A refused ramp gives the first reason that applies: the number of shares, a share that isn't positive, their total, and then the alarm.
+- An undo applies to the latest ramp that hasn't been undone, and opens the next stage with the shares from just before that ramp. It never redoes a ramp. A ramp to the same shares counts, and a refused one doesn't.
+- An undo is refused if no ramp is left to undo, or else if the monitor is alarmed. An overridden monitor may undo.
 - A rejected check names the stage at fault only once there has been a ramp. It then fails with `:count_shrank_in_stage` or `:wrong_size_in_stage`, in place of `:count_shrank` or `:wrong_size`.
 - After a ramp, a checkpoint's own `counts` and `worst_counts` are empty, and its `stages` has them. One that has both is refused.
+- A checkpoint that's saved after an undo is refused by versions that can't undo, which would give users other arms. One with no undo is written as those versions write it.
 - A bucket outside 0 to 999,999 panics in the caller of `assign_bucket`. `Bucket.of(n)` tests one first.
 - Counts start at zero, so a negative count is rejected as one that shrank.
 - A second override fails, and the first one's reason is kept in `override_reason`. Any text will do as a reason.

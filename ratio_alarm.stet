@@ -5,11 +5,12 @@ pub module
 must only panic explicitly
 
 import json { Json }
-import ./buckets { Split }
+import ./buckets
 import ./counts {
   accepted_totals, are_counts, are_kept, are_totals, are_zero, none_shrank, totals_fit,
 }
 import ./evidence
+import ./history { History }
 import ./plan { are_valid_shares, shares_in, total_parts }
 
 pub type Arm = plan.Arm
@@ -43,13 +44,12 @@ pub unique type Monitor {
   pub readonly worst_counts: List<Int>,
   // What the operator said was the alarm's harmless cause.
   pub readonly override_reason: Text?,
-  split: Split,
+  history: History,
 }
   claim @shares_by_stage.size > 0 and @shares_by_stage[0] == shares_in(@plan)
   claim every shares in @shares_by_stage { fit_plan(shares, @plan) }
-  claim @split.shares == @shares_by_stage[@shares_by_stage.size - 1]
-  claim buckets.split_after(@shares_by_stage) == @split
-  claim if @shares_by_stage.size == 1 { @split.is_consecutive() }
+  claim @history.split.shares == @shares_by_stage[@shares_by_stage.size - 1]
+  claim if @shares_by_stage.size == 1 { @history.split.is_consecutive() }
   claim @counts_by_stage.size == @shares_by_stage.size
   claim are_counts(@counts_by_stage, @plan.arms.size)
   claim are_counts(@worst_counts_by_stage, @plan.arms.size)
@@ -67,8 +67,8 @@ pub unique type Monitor {
   }
   claim every method { are_kept(old @counts_by_stage, @counts_by_stage) }
   claim every method except [override_alarm] { @override_reason == old @override_reason }
-  claim every method except [ramp] {
-    @shares_by_stage == old @shares_by_stage and identical(@split, old @split)
+  claim every method except [ramp, undo_ramp] {
+    @shares_by_stage == old @shares_by_stage and identical(@history, old @history)
   }
 
 spec fn fit_plan(shares: [Int], plan: Plan) -> Bool {
@@ -81,7 +81,7 @@ pub fn Monitor.new(take plan: Plan) -> Monitor {
   claim result.p_value == 1.0 and result.status() == :watching
 
   shares = shares_in(plan)
-  split = Split.new(shares)
+  history = History.new(shares)
   zeros = List.filled(shares.size, 0)
   Monitor {
     plan,
@@ -92,11 +92,11 @@ pub fn Monitor.new(take plan: Plan) -> Monitor {
     worst_counts_by_stage: [zeros],
     worst_counts: zeros,
     override_reason: none,
-    split,
+    history,
   }
 }
 
-// The current stage, which is the number of ramps so far.
+// The current stage, which is the number of ramps and undos so far.
 pub fn Monitor.stage(self) -> Size { @shares_by_stage.size - 1 }
 
 pub fn Monitor.status(self) -> Status {
@@ -205,8 +205,33 @@ pub fn Monitor.ramp(edit self, shares: [Int]) fails RampError {
   if @status() == :alarmed { fail :alarmed }
 
   zeros = List.filled(shares.size, 0)
-  @split = @split.ramped(shares)
+  @history.ramp(shares)
   @shares_by_stage.push(shares)
+  @counts_by_stage.push(zeros)
+  @worst_counts_by_stage.push(zeros)
+}
+
+pub type UndoError = no_ramp_left | alarmed
+
+UndoError is Shown {
+  fn text(self) -> Text {
+    match self {
+      :no_ramp_left => "there is no ramp left to undo"
+      :alarmed => "{RampError.alarmed}"
+    }
+  }
+}
+
+// Gives every user the arm that they had just before the latest ramp that hasn't been undone. Like
+// a ramp, it opens the next stage and keeps the evidence, including that of the undone ramp's
+// stage.
+pub fn Monitor.undo_ramp(edit self) fails UndoError {
+  if not @history.can_undo() { fail :no_ramp_left }
+  if @status() == :alarmed { fail :alarmed }
+
+  zeros = List.filled(@plan.arms.size, 0)
+  @history.undo()
+  @shares_by_stage.push(@history.split.shares)
   @counts_by_stage.push(zeros)
   @worst_counts_by_stage.push(zeros)
 }
@@ -382,7 +407,8 @@ Halted is Shown {
   }
 }
 
-// Picks a user's arm, which is the same for the same id, plan and ramps. It doesn't count them.
+// Picks a user's arm, which is the same for the same id, plan, ramps and undos. It doesn't count
+// them.
 pub fn Monitor.assign(self, user: Str) -> Assignment fails Halted {
   claim fails == (@status() == :alarmed)
   claim if succeeds { @is_assignment_for(buckets.bucket_of(@plan, user), result) }
@@ -396,12 +422,12 @@ pub fn Monitor.assign_bucket(self, bucket: Bucket) -> Assignment fails Halted {
   claim if succeeds { @is_assignment_for(bucket, result) }
 
   if @status() == :alarmed { fail Halted {} }
-  position = @split.arm_at(bucket)
+  position = @history.split.arm_at(bucket)
   is_after_override = @status() == :overridden
   Assignment { arm: @plan.arms[position].name, position, stage: @stage(), is_after_override }
 }
 
-internal spec fn Monitor.arm_at(self, bucket: Bucket) -> Int { @split.arm_at(bucket) }
+internal spec fn Monitor.arm_at(self, bucket: Bucket) -> Int { @history.split.arm_at(bucket) }
 
 spec fn Monitor.is_assignment_for(self, bucket: Bucket, assignment: Assignment) -> Bool {
   assignment.position == @arm_at(bucket)

@@ -61,6 +61,11 @@ ramp='monitor.ramp([100_000, 900_000]) catch _ {}'
 prints 'assignment has stopped, because the traffic split looks broken' "$ban" "$ramp"
 prints 'b true' '' "$override; $ramp"
 
+# Nor is an undo, which moves her back.
+undo='monitor.undo_ramp() catch _ {}'
+prints 'assignment has stopped, because the traffic split looks broken' "$ban" "$undo"
+prints 'a true' '' "$override; $ramp; $undo"
+
 # A server shares the monitor through a wrapper and a port of its own, as README.md describes. The
 # wrapper's `resume` runs the code $1.
 wrapper() {
@@ -154,4 +159,5 @@ offered=$(stet doc acme/ratio_alarm --quiet | grep -Eo ' (fn|const) [A-Za-z0-9_.
  fn Monitor.restore
  fn Monitor.stage
  fn Monitor.status
+ fn Monitor.undo_ramp
  fn Plan.new" ] || { printf 'the public functions have changed, to:\n%s\n' "$offered"; exit 1; }

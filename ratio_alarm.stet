@@ -15,6 +15,7 @@ import ./plan { are_valid_shares, shares_in, total_parts }
 
 pub type Arm = plan.Arm
 pub type Bucket = buckets.Bucket
+pub type Change = history.Change
 pub type CheckError = counts.CheckError
 pub type Plan = plan.Plan
 pub type PlanError = plan.PlanError
@@ -255,6 +256,9 @@ pub data SavedStages {
   ramps: List<List<Int>>,
   worst_counts: List<List<Int>>,
   counts: List<List<Int>>,
+  // After an undo, `ramps` is empty and this has both the ramps and the undos. So a version of this
+  // package that can't undo refuses the checkpoint, and doesn't give users other arms.
+  changes: List<Change>? = none,
 }
 
 pub Checkpoint is Json
@@ -277,11 +281,17 @@ pub fn Monitor.checkpoint(self) -> Checkpoint {
 }
 
 fn Monitor.saved_stages(self) -> SavedStages {
+  has_undone = @history.changes.any(change => change is :undo)
   SavedStages {
-    ramps: copy @shares_by_stage[1..],
+    ramps: if has_undone { [] } else { copy @shares_by_stage[1..] },
     worst_counts: copy @worst_counts_by_stage,
     counts: copy @counts_by_stage,
+    changes: if has_undone { copy @history.changes } else { none },
   }
+}
+
+fn SavedStages.all_changes(self) -> List<Change> {
+  @ramps.map(shares => Change.ramp(shares)) + (@changes else [])
 }
 
 fn Checkpoint.all_stages(self) -> SavedStages {
@@ -316,7 +326,7 @@ WrongPlan is Shown {
 // Rebuilds a Monitor from its checkpoint and the plan that it started with. If it had been
 // overridden, it's `:alarmed` again.
 pub fn Monitor.restore(take plan: Plan, checkpoint: Checkpoint) -> Monitor
-    fails WrongPlan | RampError | CheckError {
+    fails WrongPlan | RampError | UndoError | CheckError {
   spec saved = checkpoint.all_stages()
 
   claim succeeds == (checkpoint.is_for(old plan) and checkpoint.is_valid_for(old plan))
@@ -346,11 +356,9 @@ pub fn Monitor.restore(take plan: Plan, checkpoint: Checkpoint) -> Monitor
   if plan.false_alarm_rate != checkpoint.false_alarm_rate { fail WrongPlan.other_rate }
 
   stages = checkpoint.all_stages()
+  changes = stages.all_changes()
   if checkpoint.has_extra_row() {
-    fail CheckError.wrong_rows(WrongRows {
-      stages: stages.ramps.size + 1,
-      rows: stages.counts.size + 1,
-    })
+    fail CheckError.wrong_rows(WrongRows { stages: changes.size + 1, rows: stages.counts.size + 1 })
   }
 
   prove if none_shrank(stages.worst_counts, stages.counts) {
@@ -365,9 +373,15 @@ pub fn Monitor.restore(take plan: Plan, checkpoint: Checkpoint) -> Monitor
     }
   }
 
-  // The ramps come first, since an alarm would refuse them.
+  // The ramps and undos come first, since an alarm would refuse them.
   var monitor = Monitor.new(plan)
-  for shares in stages.ramps { monitor.ramp(shares) }
+  for change in changes {
+    match change {
+      :ramp(shares) => monitor.ramp(shares)
+      :undo => monitor.undo_ramp()
+    }
+  }
+
   _ = monitor.check_stages(stages.worst_counts)
   _ = monitor.check_stages(stages.counts)
   monitor

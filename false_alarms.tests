@@ -99,14 +99,22 @@ fn next_shares(counts: [Int]) -> List<Int> {
   if counts[0] > 0 { [500, 999_500] } else { [4_000, 996_000] }
 }
 
-fn monitor_ramped_by(rows: [List<Int>], rate: F64) -> Monitor {
+// One who undoes does that in place of shrinking the arm, if there's a ramp to undo.
+fn monitor_ramped_by(rows: [List<Int>], rate: F64, undoes: Bool) -> Monitor {
   var monitor = Monitor.new(plan_of([1_000, 999_000], rate))
-  for row in rows[..rows.size - 1] { monitor.ramp(next_shares(row)) }
+  for stage, row in rows[..rows.size - 1] {
+    if undoes and stage == 1 and row[0] > 0 {
+      monitor.undo_ramp()
+    } else {
+      monitor.ramp(next_shares(row))
+    }
+  }
+
   monitor
 }
 
 // Like `chance_of_false_alarm`, over three of that operator's stages.
-fn chance_of_false_alarm_with_ramps(rate: F64, users_in_stage: Int) -> F64 {
+fn chance_of_false_alarm_with_ramps(rate: F64, users_in_stage: Int, undoes: Bool = false) -> F64 {
   var quiet = Map<List<List<Int>>, F64>(), alarmed = 0.0
   quiet[[]] = 1.0
   for user in 0..3 * users_in_stage {
@@ -115,7 +123,7 @@ fn chance_of_false_alarm_with_ramps(rate: F64, users_in_stage: Int) -> F64 {
       for arm in 0..2 {
         var rows = copy before
         if user % users_in_stage == 0 { rows.push([0, 0]) }
-        var monitor = monitor_ramped_by(rows, rate)
+        var monitor = monitor_ramped_by(rows, rate, undoes)
         rows[monitor.stage()][arm] += 1
         share = F64(monitor.shares_by_stage[monitor.stage()][arm]) / 1e6
         if monitor.check_stages(rows) == :alarmed {
@@ -137,6 +145,14 @@ test "with ramps that depend on the counts, the chance of a false alarm is still
   (rate, reference) =
     each((0.9, 0.0568052997965353), (0.5, 0.000902425653967851), (0.05, 3.94153144085576e-07))
   chance = chance_of_false_alarm_with_ramps(rate, users_in_stage: 80)
+  expect chance < rate
+  expect is_close(chance / reference, 1.0)
+}
+
+test "so it is with an undo that depends on the counts" {
+  (rate, reference) =
+    each((0.9, 0.0573129534778607), (0.5, 0.000768738964558831), (0.05, 4.13295364633344e-07))
+  chance = chance_of_false_alarm_with_ramps(rate, users_in_stage: 80, undoes: true)
   expect chance < rate
   expect is_close(chance / reference, 1.0)
 }

@@ -55,7 +55,14 @@ test "a Monitor agrees with a plain model of the spec" (steps: List<Step>) {
 
 // The first arm's share, in tenths.
 type Tenths = Int where 1 <= it <= 9
-type StagedStep = check(u8, Move, Move) | ramp(Tenths) | assign(Bucket) | override_alarm | restart
+
+type StagedStep =
+  | check(u8, Move, Move)
+  | ramp(Tenths)
+  | undo
+  | assign(Bucket)
+  | override_alarm
+  | restart
 
 data ModelStage { tenths: Int, counts: List<Int> = [0, 0], worst: List<Int> = [0, 0] }
 
@@ -76,11 +83,12 @@ fn ramp_tenths(edit arms: List<Int>, tenths: Int) {
   }
 }
 
-test "a Monitor that ramps agrees with a plain model" (steps: List<StagedStep>) {
+test "a Monitor that ramps and undoes agrees with a plain model" (steps: List<StagedStep>) {
   plan = plan_of([300_000, 700_000], 0.01)
   var monitor = Monitor.new(plan), p_value = 1.0, status = Status.watching
   var stages: List<ModelStage> = [ModelStage { tenths: 3 }]
   var arms: List<Int> = [0, 0, 0, 1, 1, 1, 1, 1, 1, 1]
+  var before_ramps = List<List<Int>>()
   for step in steps {
     match step {
       :check(pick, more_a, more_b) => {
@@ -111,7 +119,15 @@ test "a Monitor that ramps agrees with a plain model" (steps: List<StagedStep>) 
       :ramp(tenths) => {
         monitor.ramp([tenths * 100_000, (10 - tenths) * 100_000])
         stages.push(ModelStage { tenths })
+        before_ramps.push(arms)
         ramp_tenths(edit arms, tenths)
+      }
+      :undo if before_ramps.is_empty() => { expect monitor.undo_ramp() fails :no_ramp_left }
+      :undo if status == :alarmed => { expect monitor.undo_ramp() fails :alarmed }
+      :undo => {
+        monitor.undo_ramp()
+        arms = before_ramps.pop() else panic("it isn't empty")
+        stages.push(ModelStage { tenths: arms.count(arm => arm == 0) })
       }
       :assign(bucket) if status == :alarmed => { expect monitor.assign_bucket(bucket) fails _ }
       :assign(bucket) => {
@@ -132,6 +148,13 @@ test "a Monitor that ramps agrees with a plain model" (steps: List<StagedStep>) 
 
     expect monitor.status() == status
     expect (monitor.p_value - p_value).abs() <= p_value * 1e-9 + 1e-300
+    expect monitor.shares_by_stage.map(row => row[0]) == stages.map(stage => stage.tenths * 100_000)
+    if status != :alarmed {
+      for tenth, arm in arms {
+        expect monitor.assign_bucket(tenth * 100_000).position == arm
+      }
+    }
+
     expect monitor.counts_by_stage == stages.map(stage => stage.counts)
     expect monitor.worst_counts_by_stage == stages.map(stage => stage.worst)
     for arm in 0..2 {
@@ -142,7 +165,7 @@ test "a Monitor that ramps agrees with a plain model" (steps: List<StagedStep>) 
 }
 
 // This is how a server's requests and its checker can share one Monitor.
-locked port Experiment = Monitor { check, check_stages, ramp, assign, stage, status }
+locked port Experiment = Monitor { check, check_stages, ramp, undo_ramp, assign, stage, status }
 
 type Outcome = assigned | refused | accepted | stale
 
@@ -199,6 +222,40 @@ test "of a ramp and an alarming check that race, just one is accepted" {
 
       // The checker loses nothing by sending its counts again, with the new stage's row.
       if outcomes[0] { _ = Experiment.check_stages([[6_000, 5_000], [0, 0]]) }
+      expect Experiment.status() == :alarmed
+    }
+  })
+}
+
+fn undo() -> Bool {
+  Experiment.undo_ramp() catch _ { return false }
+  true
+}
+
+// She's in the second arm only between the ramp and its undo.
+fn is_ann_back_with_her_stage() -> Bool {
+  assignment = Experiment.assign("ann") catch _ { return Experiment.status() == :alarmed }
+  (assignment.stage, assignment.position) is (1, 1) | (2, 0)
+}
+
+test "of two undos of one ramp and an alarming check that race, just one is accepted" {
+  plan = Plan.new("checkout", arms_of([500_000, 500_000]), 0.001)
+  simulate(only: [], () => {
+    with Experiment = Monitor.new(plan) {
+      expect ramp_up()
+      outcomes = cores.map([0, 1, 2, 3], caller => match caller {
+        0 | 1 => undo()
+        2 => (Experiment.check_stages([[6_000, 5_000], [0, 0]]) catch _ { :watching }) == :alarmed
+        else => is_ann_back_with_her_stage() and is_ann_back_with_her_stage()
+      })
+
+      expect outcomes[..3].count(is_accepted => is_accepted) == 1 and outcomes[3]
+      expect Experiment.stage() == if outcomes[2] { 1 } else { 2 }
+
+      if not outcomes[2] {
+        _ = Experiment.check_stages([[6_000, 5_000], [0, 0], [0, 0]])
+      }
+
       expect Experiment.status() == :alarmed
     }
   })

@@ -41,6 +41,15 @@ fn expect_largest_ramp() {
       fail Failed { what: "after the ramp, bucket {bucket} went to arm {position}" }
     }
   }
+
+  monitor.undo_ramp()
+  undone = Monitor.restore(plan, json.decode<Checkpoint>(json.encode(monitor.checkpoint())))
+  for bucket in 0..1_000_000 {
+    position = undone.assign_bucket(bucket).position
+    if position != bucket / 2 {
+      fail Failed { what: "after the undo, bucket {bucket} went to arm {position}" }
+    }
+  }
 }
 
 fn expect_alarm(plan: Plan, counts: [Int], reference: F64) {

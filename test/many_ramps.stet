@@ -1,5 +1,5 @@
 // Ramps ten arms 1,000 times to drawn shares. With a check of every stage, a restart and 100,000
-// assignments, that has to take under 10 seconds.
+// assignments, that has to take under 10 seconds. So do the ramps together with undoing them all.
 import json
 import random
 import ratio_alarm { Arm, Checkpoint, Monitor, Plan }
@@ -14,6 +14,7 @@ fn main() {
 
   started = Clock.monotonic()
   for _ in 0..1_000 { monitor.ramp(draw_shares(edit rng)) }
+  ramps_took = Clock.monotonic() - started
   status = monitor.check_stages(monitor.shares_by_stage.map(row => row.map(share => share / 10)))
   restored = Monitor.restore(plan, json.decode<Checkpoint>(json.encode(monitor.checkpoint())))
   for id in 0..100_000 {
@@ -37,6 +38,25 @@ fn main() {
 
   if buckets != monitor.shares_by_stage[1_000] {
     fail Failed { what: "the arms have {buckets}, not {monitor.shares_by_stage[1_000]}" }
+  }
+
+  expect_all_undone(edit monitor, ramps_took)
+}
+
+fn expect_all_undone(edit monitor: Monitor, ramps_took: Duration) {
+  started = Clock.monotonic()
+  for _ in 0..1_000 { monitor.undo_ramp() }
+  took = ramps_took + (Clock.monotonic() - started)
+  Console.print("the ramps and the undos took {took}")
+  if took >= 10s { fail Failed { what: "the ramps and the undos took {took}" } }
+
+  saved = json.encode(monitor.checkpoint())
+  restored = Monitor.restore(monitor.plan, json.decode<Checkpoint>(saved))
+  for bucket in 0..1_000_000 {
+    positions = (monitor.assign_bucket(bucket).position, restored.assign_bucket(bucket).position)
+    if positions != (bucket / 100_000, bucket / 100_000) {
+      fail Failed { what: "after the undos and a restart, bucket {bucket} went to {positions}" }
+    }
   }
 }
 

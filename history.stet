@@ -57,7 +57,19 @@ pub fn History.undo(edit self) {
     }
   }
 
+  thin_out(edit @snapshots, goal)
   @split = reached.split
   @standing.truncate(goal)
   @changes.push(:undo)
+}
+
+// Drops a snapshot if the gap that it leaves takes no more ramps to replay than it takes undos to
+// reach. Otherwise they'd pile up under an operator who keeps ramping twice and undoing once.
+fn thin_out(edit snapshots: List<Snapshot>, depth: Int) {
+  var at = snapshots.size - 2
+  while at > 0 {
+    deeper = snapshots[at + 1].depth
+    if deeper - snapshots[at - 1].depth <= depth - deeper { _ = snapshots.remove(at) }
+    at -= 1
+  }
 }

@@ -40,3 +40,13 @@ test "ramps take no snapshots, and undoing them all keeps only a few" {
     expect history.snapshots.size <= 10
   }
 }
+
+test "ramping twice for each undo keeps only a few snapshots too" {
+  var history = History.new([1, 999_999])
+  for share in 2..=1_024 {
+    history.ramp([share, 1_000_000 - share])
+    history.ramp([500_000, 500_000])
+    history.undo()
+    expect history.snapshots.size <= 20
+  }
+}

@@ -1,6 +1,6 @@
 // An experiment's ramps and undos, and the split that they leave.
 
-import ./buckets { Split }
+import ./buckets { Bucket, Split, may_move }
 import ./plan { are_valid_shares }
 
 // What opened a stage.
@@ -24,15 +24,26 @@ pub type History {
   }
   claim @split.shares == @standing[@standing.size - 1]
   claim buckets.split_after(@standing) == @split
+  claim @standing == standing_after(@standing[0], @changes)
+  claim are_allowed(@standing[0], @changes)
+  claim are_snapshots_of(@snapshots, @standing, @standing.size)
 
 pub fn History.new(shares: [Int]) -> History {
   proved require are_valid_shares(shares)
+
+  claim result.changes.is_empty() and result.standing == [shares]
+  claim result.split.is_consecutive()
 
   History { changes: [], standing: [shares], split: Split.new(shares), snapshots: [] }
 }
 
 pub fn History.ramp(edit self, shares: [Int]) {
   proved require shares.size == @split.shares.size and are_valid_shares(shares)
+
+  claim @changes == old @changes + [:ramp(shares)] and @standing == old @standing + [shares]
+  claim every bucket: Bucket {
+    may_move((old @split).arm_at(bucket), @split.arm_at(bucket), old @split.shares, shares)
+  }
 
   @split = @split.ramped(shares)
   @standing.push(shares)
@@ -46,12 +57,25 @@ pub fn History.can_undo(self) -> Bool { @standing.size > 1 }
 pub fn History.undo(edit self) {
   proved require @can_undo()
 
+  claim @changes == old @changes + [:undo]
+    and @standing == (old @standing)[..old @standing.size - 1]
+  claim every bucket: Bucket {
+    may_move((old @split).arm_at(bucket), @split.arm_at(bucket), old @split.shares, @split.shares)
+  }
+
   goal = @standing.size - 1
   var reached = @snapshots.pop() else Snapshot { depth: 1, split: Split.new(@standing[0]) }
   while reached.depth < goal {
+    invariant reached.depth <= goal and reached.is_of(@standing)
+    invariant are_snapshots_of(@snapshots, @standing, reached.depth)
+    decreases goal - reached.depth
+
     @snapshots.push(reached)
     halfway = (reached.depth + goal + 1) / 2
     while reached.depth < halfway {
+      invariant reached.depth <= halfway and reached.is_of(@standing)
+      decreases halfway - reached.depth
+
       reached.split = reached.split.ramped(@standing[reached.depth])
       reached.depth += 1
     }
@@ -66,10 +90,73 @@ pub fn History.undo(edit self) {
 // Drops a snapshot if the gap that it leaves takes no more ramps to replay than it takes undos to
 // reach. Otherwise they'd pile up under an operator who keeps ramping twice and undoing once.
 fn thin_out(edit snapshots: List<Snapshot>, depth: Int) {
+  proved require are_in_order(snapshots, depth)
+
+  claim are_in_order(snapshots, depth)
+  claim every kept in snapshots { (old snapshots).has(kept) }
+
   var at = snapshots.size - 2
   while at > 0 {
+    invariant at <= snapshots.size - 2 and are_in_order(snapshots, depth)
+    invariant every kept in snapshots { (old snapshots).has(kept) }
+
     deeper = snapshots[at + 1].depth
     if deeper - snapshots[at - 1].depth <= depth - deeper { _ = snapshots.remove(at) }
     at -= 1
+  }
+}
+
+spec fn Snapshot.is_of(self, standing: [List<Int>]) -> Bool {
+  0 < @depth <= standing.size
+    and @split.shares == standing[@depth - 1]
+    and buckets.split_after(standing[..@depth]) == @split
+}
+
+spec fn are_snapshots_of(snapshots: [Snapshot], standing: [List<Int>], depth: Int) -> Bool {
+  are_in_order(snapshots, depth) and every snapshot in snapshots { snapshot.is_of(standing) }
+}
+
+// Each is deeper than those before it, and none is as deep as this.
+spec fn are_in_order(snapshots: [Snapshot], depth: Int) -> Bool {
+  every i, snapshot in snapshots {
+    0 < snapshot.depth < depth and every j in 0..i { snapshots[j].depth < snapshot.depth }
+  }
+}
+
+// The first shares, and then those of each ramp that a later undo hasn't taken back.
+pub spec fn standing_after(first: List<Int>, changes: [Change]) -> [List<Int>] {
+  decreases changes.size
+
+  claim result.size > 0 and result[0] == first
+
+  last = changes.last() else return [first]
+  before = standing_after(first, changes[..changes.size - 1])
+  match last {
+    :ramp(shares) => before + [shares]
+    :undo => before[..max(1, before.size - 1)]
+  }
+}
+
+// The shares of each stage, which are the last that were standing when it opened.
+pub spec fn stages_after(first: List<Int>, changes: [Change]) -> [List<Int>] {
+  decreases changes.size
+
+  claim result.size == changes.size + 1 and result[0] == first
+  claim every at, change in changes {
+    if change is :ramp(shares) { result[at + 1] == shares }
+  }
+
+  if changes.is_empty() { return [first] }
+  standing = standing_after(first, changes)
+  stages_after(first, changes[..changes.size - 1]) + [standing[standing.size - 1]]
+}
+
+// Each ramp has a valid share for each arm, and each undo has a ramp left to undo.
+pub spec fn are_allowed(first: List<Int>, changes: [Change]) -> Bool {
+  every at, change in changes {
+    match change {
+      :ramp(shares) => shares.size == first.size and are_valid_shares(shares)
+      :undo => standing_after(first, changes[..at]).size > 1
+    }
   }
 }

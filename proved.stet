@@ -7,6 +7,7 @@ pub type Call =
   | check(List<Int>)
   | check_stages(List<List<Int>>)
   | ramp(List<Int>)
+  | undo_ramp
   | assign(Text)
   | assign_bucket(Bucket)
   | override_alarm(Text)
@@ -37,10 +38,11 @@ pub fn run(edit monitor: Monitor, calls: [Call]) -> List<Assignment> {
   claim monitor.plan == old monitor.plan
   claim every at, count in monitor.counts { count >= (old monitor.counts)[at] }
 
-  // Only a ramp changes the shares or anyone's arm, and no stage is ever rewritten.
+  // Only a ramp or an undo changes the shares or anyone's arm, and no stage is ever rewritten.
   claim (old monitor.shares_by_stage).is_prefix_of(monitor.shares_by_stage)
-  claim if not has_ramp(calls) {
+  claim if not has_ramp_or_undo(calls) {
     monitor.shares_by_stage == old monitor.shares_by_stage
+      and monitor.standing() == (old monitor).standing()
       and every bucket: Bucket { monitor.arm_at(bucket) == (old monitor).arm_at(bucket) }
   }
 
@@ -65,6 +67,7 @@ pub fn run(edit monitor: Monitor, calls: [Call]) -> List<Assignment> {
       :check(counts) => _ = monitor.check(counts) catch _ { continue }
       :check_stages(rows) => _ = monitor.check_stages(rows) catch _ { continue }
       :ramp(shares) => monitor.ramp(shares) catch _ { continue }
+      :undo_ramp => monitor.undo_ramp() catch _ { continue }
       :assign(user) => assignments.push(monitor.assign(user) catch _ { continue })
       :assign_bucket(bucket) => assignments.push(monitor.assign_bucket(bucket) catch _ { continue })
       :override_alarm(reason) => monitor.override_alarm(reason) catch _ { continue }
@@ -81,8 +84,43 @@ spec fn has_override(calls: [Call]) -> Bool {
   any call in calls { call is :override_alarm(_) }
 }
 
-spec fn has_ramp(calls: [Call]) -> Bool {
-  any call in calls { call is :ramp(_) }
+spec fn has_ramp_or_undo(calls: [Call]) -> Bool {
+  any call in calls { call is :ramp(_) | :undo_ramp }
+}
+
+// Ramps, and then makes the calls until one of them undoes that ramp. Returns whether one did. It
+// tells that just by counting the ramps and undos that are accepted.
+pub fn ramp_until_undone(edit monitor: Monitor, shares: [Int], calls: [Call]) -> Bool {
+  spec before = (old monitor).standing()
+
+  // Whatever came between, the shares and every user's arm are as they were before the ramp.
+  claim if succeeds and result {
+    monitor.shares_by_stage[monitor.stage()] == (old monitor.shares_by_stage)[(old monitor).stage()]
+      and every bucket: Bucket { monitor.arm_at(bucket) == (old monitor).arm_at(bucket) }
+  }
+
+  monitor.ramp(shares)
+  var later_ramps = 0
+  for done, call in calls {
+    invariant 0 <= later_ramps <= done
+    invariant monitor.standing().size == before.size + 1 + later_ramps
+    invariant monitor.standing()[..before.size] == before
+
+    match call {
+      :ramp(later) => {
+        monitor.ramp(later) catch _ { continue }
+        later_ramps += 1
+      }
+      :undo_ramp => {
+        monitor.undo_ramp() catch _ { continue }
+        if later_ramps == 0 { return true }
+        later_ramps -= 1
+      }
+      else => _ = run(edit monitor, [call])
+    }
+  }
+
+  false
 }
 
 // Saves a monitor's checkpoint as JSON, reads it back, and restores it under any plan.
@@ -100,6 +138,9 @@ pub fn restart(monitor: Monitor, plan: Plan) -> Monitor {
       and result.worst_counts_by_stage == monitor.worst_counts_by_stage
       and result.worst_counts == monitor.worst_counts
   }
+
+  // The same ramps are left to undo.
+  claim if succeeds { result.standing() == monitor.standing() }
 
   // Every user keeps their arm.
   claim if succeeds {

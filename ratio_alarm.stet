@@ -10,7 +10,7 @@ import ./counts {
   accepted_totals, are_counts, are_kept, are_totals, are_zero, none_shrank, totals_fit,
 }
 import ./evidence
-import ./history { History }
+import ./history { History, are_allowed, stages_after }
 import ./plan { are_valid_shares, shares_in, total_parts }
 
 pub type Arm = plan.Arm
@@ -49,6 +49,8 @@ pub unique type Monitor {
 }
   claim @shares_by_stage.size > 0 and @shares_by_stage[0] == shares_in(@plan)
   claim every shares in @shares_by_stage { fit_plan(shares, @plan) }
+  claim @history.standing[0] == @shares_by_stage[0]
+  claim @shares_by_stage == stages_after(@shares_by_stage[0], @history.changes)
   claim @history.split.shares == @shares_by_stage[@shares_by_stage.size - 1]
   claim if @shares_by_stage.size == 1 { @history.split.is_consecutive() }
   claim @counts_by_stage.size == @shares_by_stage.size
@@ -78,6 +80,7 @@ spec fn fit_plan(shares: [Int], plan: Plan) -> Bool {
 
 pub fn Monitor.new(take plan: Plan) -> Monitor {
   claim identical(result.plan, old plan) and result.counts.all(count => count == 0)
+  claim result.changes().is_empty() and result.standing().size == 1
   claim result.stage() == 0 and are_zero(result.counts_by_stage)
   claim result.p_value == 1.0 and result.status() == :watching
 
@@ -183,6 +186,11 @@ pub fn Monitor.ramp(edit self, shares: [Int]) fails RampError {
   }
 
   claim if succeeds {
+    @changes() == (old self).changes() + [:ramp(shares)]
+      and @standing() == (old self).standing() + [shares]
+  }
+
+  claim if succeeds {
     every bucket: Bucket {
       buckets.may_move(
         (old self).arm_at(bucket),
@@ -227,6 +235,34 @@ UndoError is Shown {
 // a ramp, it opens the next stage and keeps the evidence, including that of the undone ramp's
 // stage.
 pub fn Monitor.undo_ramp(edit self) fails UndoError {
+  spec before = (old self).standing()
+  spec empty_row = List.filled((old @plan).arms.size, 0)
+
+  claim succeeds == (before.size > 1 and (old self).status() != :alarmed)
+  claim if fails { identical(self, old self) }
+  claim @p_value == old @p_value and @status() == (old self).status()
+  claim @counts == old @counts and @worst_counts == old @worst_counts
+  claim if succeeds {
+    @shares_by_stage == old @shares_by_stage + [before[before.size - 2]]
+      and @counts_by_stage == old @counts_by_stage + [empty_row]
+      and @worst_counts_by_stage == old @worst_counts_by_stage + [empty_row]
+  }
+
+  claim if succeeds {
+    @changes() == (old self).changes() + [:undo] and @standing() == before[..before.size - 1]
+  }
+
+  claim if succeeds {
+    every bucket: Bucket {
+      buckets.may_move(
+        (old self).arm_at(bucket),
+        @arm_at(bucket),
+        @shares_by_stage[@stage() - 1],
+        @shares_by_stage[@stage()],
+      )
+    }
+  }
+
   if not @history.can_undo() { fail :no_ramp_left }
   if @status() == :alarmed { fail :alarmed }
 
@@ -265,7 +301,8 @@ pub Checkpoint is Json
 
 pub fn Monitor.checkpoint(self) -> Checkpoint {
   claim result.is_for(@plan) and result.is_valid_for(@plan)
-  claim [shares_in(@plan)] + result.all_stages().ramps == @shares_by_stage
+  claim result.all_stages().listed() == @changes()
+  claim stages_after(shares_in(@plan), result.all_stages().listed()) == @shares_by_stage
   claim result.all_stages().counts == @counts_by_stage
     and result.all_stages().worst_counts == @worst_counts_by_stage
 
@@ -281,6 +318,9 @@ pub fn Monitor.checkpoint(self) -> Checkpoint {
 }
 
 fn Monitor.saved_stages(self) -> SavedStages {
+  claim result.listed() == @changes()
+  claim result.counts == @counts_by_stage and result.worst_counts == @worst_counts_by_stage
+
   has_undone = @history.changes.any(change => change is :undo)
   SavedStages {
     ramps: if has_undone { [] } else { copy @shares_by_stage[1..] },
@@ -291,6 +331,12 @@ fn Monitor.saved_stages(self) -> SavedStages {
 }
 
 fn SavedStages.all_changes(self) -> List<Change> {
+  claim result == @listed()
+
+  @ramps.map(shares => Change.ramp(shares)) + (@changes else [])
+}
+
+spec fn SavedStages.listed(self) -> [Change] {
   @ramps.map(shares => Change.ramp(shares)) + (@changes else [])
 }
 
@@ -298,6 +344,7 @@ fn Checkpoint.all_stages(self) -> SavedStages {
   claim if @stages is some(stages) { result == stages }
   claim if @stages is none {
     result.ramps.is_empty()
+      and result.changes is none
       and result.worst_counts == [@worst_counts]
       and result.counts == [@counts]
   }
@@ -332,7 +379,8 @@ pub fn Monitor.restore(take plan: Plan, checkpoint: Checkpoint) -> Monitor
   claim succeeds == (checkpoint.is_for(old plan) and checkpoint.is_valid_for(old plan))
   claim if succeeds {
     identical(result.plan, old plan)
-      and result.shares_by_stage == [shares_in(old plan)] + saved.ramps
+      and result.changes() == saved.listed()
+      and result.shares_by_stage == stages_after(shares_in(old plan), saved.listed())
       and result.counts_by_stage == saved.counts
       and result.status() != :overridden
   }
@@ -375,7 +423,9 @@ pub fn Monitor.restore(take plan: Plan, checkpoint: Checkpoint) -> Monitor
 
   // The ramps and undos come first, since an alarm would refuse them.
   var monitor = Monitor.new(plan)
-  for change in changes {
+  for done, change in changes {
+    invariant monitor.changes() == changes[..done]
+
     match change {
       :ramp(shares) => monitor.ramp(shares)
       :undo => monitor.undo_ramp()
@@ -394,8 +444,8 @@ spec fn Checkpoint.is_for(self, plan: Plan) -> Bool {
 spec fn Checkpoint.is_valid_for(self, plan: Plan) -> Bool {
   saved = @all_stages()
   (@stages is none or @worst_counts.size + @counts.size == 0)
-    and (every shares in saved.ramps { fit_plan(shares, plan) })
-    and saved.worst_counts.size == saved.ramps.size + 1
+    and are_allowed(shares_in(plan), saved.listed())
+    and saved.worst_counts.size == saved.listed().size + 1
     and are_counts(saved.worst_counts, plan.arms.size)
     and none_shrank(saved.worst_counts, saved.counts)
     and totals_fit(saved.counts, plan.arms.size)
@@ -442,6 +492,9 @@ pub fn Monitor.assign_bucket(self, bucket: Bucket) -> Assignment fails Halted {
 }
 
 internal spec fn Monitor.arm_at(self, bucket: Bucket) -> Int { @history.split.arm_at(bucket) }
+
+internal spec fn Monitor.changes(self) -> [Change] { @history.changes }
+internal spec fn Monitor.standing(self) -> [List<Int>] { @history.standing }
 
 spec fn Monitor.is_assignment_for(self, bucket: Bucket, assignment: Assignment) -> Bool {
   assignment.position == @arm_at(bucket)

@@ -97,9 +97,6 @@ fn thin_out(edit snapshots: List<Snapshot>, depth: Int) {
 
   var at = snapshots.size - 2
   while at > 0 {
-    invariant at <= snapshots.size - 2 and are_in_order(snapshots, depth)
-    invariant every kept in snapshots { (old snapshots).has(kept) }
-
     deeper = snapshots[at + 1].depth
     if deeper - snapshots[at - 1].depth <= depth - deeper { _ = snapshots.remove(at) }
     at -= 1

@@ -17,13 +17,11 @@
 
 ## Other rules
 - A user's bucket is the XXH64 of their id, seeded with the XXH64 of the plan's name, modulo 1,000,000. In stage 0, arms take consecutive buckets in the plan's order. Changing either would move users in running experiments.
-- A restart works out each arm's buckets again from the ramps, and so does an undo, so changing which buckets a ramp moves would move users too.
+- A restart or an undo works out each arm's buckets again from the ramps, so changing which buckets a ramp moves would move users too.
 - A refused ramp gives the first reason that applies: the number of shares, a share that isn't positive, their total, and then the alarm.
-- An undo applies to the latest ramp that hasn't been undone, and opens the next stage with the shares from just before that ramp. It never redoes a ramp. A ramp to the same shares counts, and a refused one doesn't.
-- An undo is refused if no ramp is left to undo, or else if the monitor is alarmed. An overridden monitor may undo.
 - A rejected check names the stage at fault only once there has been a ramp. It then fails with `:count_shrank_in_stage` or `:wrong_size_in_stage`, in place of `:count_shrank` or `:wrong_size`.
 - After a ramp, a checkpoint's own `counts` and `worst_counts` are empty, and its `stages` has them. One that has both is refused.
-- A checkpoint that's saved after an undo is refused by versions that can't undo, which would give users other arms. One with no undo is written as those versions write it.
+- After an undo, the `ramps` in a checkpoint's `stages` is empty, and `changes` has the ramps and undos in order. If it has both, the `ramps` come first. `restore` fails with `UndoError` on an undo that had no ramp to undo.
 - A bucket outside 0 to 999,999 panics in the caller of `assign_bucket`. `Bucket.of(n)` tests one first.
 - Counts start at zero, so a negative count is rejected as one that shrank.
 - A second override fails, and the first one's reason is kept in `override_reason`. Any text will do as a reason.

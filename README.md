@@ -29,6 +29,7 @@ demo/main.stet follows an experiment from a logging bug to the alarm and an over
 | `Plan.new(name, arms, false_alarm_rate)` | Declares an experiment. Shares are positive, and add up to 1,000,000. Give each experiment its own name, since that seeds the hash. |
 | `monitor.check(counts)` | Takes each arm's total so far, in the plan's order, and returns `:watching`, `:alarmed` or `:overridden`. It fails, and changes nothing, if a count has shrunk or there isn't one for each arm, or if there has been a ramp. |
 | `monitor.ramp(shares)` | Opens the next stage, with a new share for each arm. It fails, and changes nothing, if the shares aren't valid or the monitor is `:alarmed`. |
+| `monitor.undo_ramp()` | Opens the next stage, with the shares and the users' arms from just before the latest ramp that hasn't been undone. It fails, and changes nothing, with `:no_ramp_left`, or else with `:alarmed`. |
 | `monitor.check_stages(rows)` | Like `check`, with a row of counts for every stage so far. It also fails if a row is missing or extra, or if an arm's total is above 2^63 - 1. |
 | `monitor.p_value` | The lowest p-value so far. The alarm fires when it's below the rate. |
 | `monitor.counts`, `monitor.worst_counts` | The latest counts, and those that gave that p-value, as each arm's totals over the stages. |
@@ -37,11 +38,11 @@ demo/main.stet follows an experiment from a logging bug to the alarm and an over
 | `monitor.assign(user)` | Returns the user's `arm`, its `position`, the `stage` and the tag `is_after_override`. It fails with `Halted` after the alarm. |
 | `monitor.assign_bucket(bucket)` | The same, for your own hash or random number from 0 to 999,999. |
 | `monitor.override_alarm(reason)` | Resumes assignment after the alarm. |
-| `monitor.checkpoint()`, `Monitor.restore(plan, checkpoint)` | Carry a monitor over a restart. A new monitor knows of no alarm, so save the checkpoint, which can be written as JSON, after each check and each ramp. `restore` fails with `WrongPlan` unless the plan's name, arms and rate are those that the experiment started with. It also refuses shares or counts that a ramp or a check would have refused. |
+| `monitor.checkpoint()`, `Monitor.restore(plan, checkpoint)` | Carry a monitor over a restart. A new monitor knows of no alarm, so save the checkpoint, which can be written as JSON, after each check, ramp and undo. `restore` fails with `WrongPlan` unless the plan's name, arms and rate are those that the experiment started with. It also refuses bad shares or counts, and an undo that had no ramp to undo. |
 
 **Count each user once.** The false-alarm rate holds for users who were assigned independently, so counting page views or repeat visits will raise the alarm on a sound split. Read all the arms' counts as of the same moment, too.
 
-**Don't answer a failed `restore` with a new monitor,** which would forget the alarm. Only a ramp changes shares. To change anything else in a plan, start a new experiment, with its own name and counts. An older checkpoint that holds only counts can't be read until you add its plan's `name`, `arms` and `false_alarm_rate`.
+**Don't answer a failed `restore` with a new monitor,** which would forget the alarm. Only a ramp or an undo changes shares. To change anything else in a plan, start a new experiment, with its own name and counts. An older checkpoint that holds only counts can't be read until you add its plan's `name`, `arms` and `false_alarm_rate`.
 
 ## Ramping
 A ramp changes the shares and keeps the evidence. Your one false-alarm rate covers all of the stages, even if you choose each ramp after looking at the counts.
@@ -58,18 +59,41 @@ Console.print("{assignment.arm} in stage {assignment.stage}")  // new in stage 1
 // The first row is stage 0's, which can go on growing as late logs arrive.
 Console.print("{monitor.check_stages([[104_940, 1_060], [5_040, 4_960]])}")  // watching
 ```
-An arm whose share falls by n gives up its n highest buckets. Those go, lowest first, to the arms whose shares rise, filling each in the plan's order. Nobody else moves. So ramping back gives each arm its old share, but not always its old users.
+An arm whose share falls by n gives up its n highest buckets. Those go, lowest first, to the arms whose shares rise, filling each in the plan's order. Nobody else moves. So ramping back gives each arm its old share, but not always its old users. For those, undo the ramp.
 
 **Count each user once, in the stage and arm of their first assignment.** Log `stage` with the arm, and add that user to `rows[assignment.stage][assignment.position]`. Above, bo counts for old in stage 0, and never in stage 1, though he now sees the new page. A new stage's row starts at zero.
 
-**Give every server the same ramps, in the same order.** A user's arm depends on all of the ramps so far, and not just the last. Repeating a ramp opens another stage, so look at `monitor.stage()` before you retry one.
+**Give every server the same ramps and undos, in the same order.** A user's arm depends on all of the ramps that haven't been undone, and not just the last. Repeating a ramp opens another stage, so look at `monitor.stage()` before you retry one.
 
 **Each sound stage makes a later fault somewhat slower to catch.** The stages' Bayes factors are multiplied, and a sound stage's is usually below 1, so the fault has to make up for it. With two arms, 10,000 evenly split users leave a factor of about 0.3. More arms or more users leave a smaller one.
 
 A checkpoint from before there were ramps is read as stage 0. One that's saved after a ramp is refused by older versions of this package.
 
+## Undoing a ramp
+```stet
+arms = [Arm { name: "old", share: 900_000 }, Arm { name: "new", share: 100_000 }]
+var monitor = Monitor.new(Plan.new("checkout", arms, false_alarm_rate: 0.001))
+Console.print("{monitor.assign("oz").arm} {monitor.assign("gus").arm}")  // new old
+
+monitor.ramp([500_000, 500_000])
+Console.print("{monitor.assign("oz").arm} {monitor.assign("gus").arm}")  // new new
+
+monitor.undo_ramp()
+Console.print("{monitor.assign("oz").arm} {monitor.assign("gus").arm}")  // new old
+
+// There's a row for the plan, one for the ramp and one for the undo.
+Console.print("{monitor.check_stages([[9_020, 980], [5_040, 4_960], [0, 0]])}")  // watching
+```
+**Undo when you want things back as they were,** as when a ramp was mistyped or the new page can't take the load. Ramping back to 900,000 and 100,000 would give the same shares, but take the new page from oz, who had it from the start, and leave it with gus, who didn't. Ramp when you want shares that no undo leads to.
+
+Undoing again goes one ramp further back, as far as the plan's own shares, and never redoes a ramp. A ramp to the same shares counts as one, and a refused one doesn't. A ramp after an undo starts from where that left the buckets, and can be undone in its turn. An undo that's sent twice undoes two ramps, so look at `monitor.stage()` before you retry one.
+
+**An undo opens a stage, as a ramp does,** so later checks need one more row. It takes back no evidence: keep sending the undone stage's row, with its users counted where they were first assigned. An alarmed monitor can't undo until it's overridden.
+
+A restart leaves the same ramps to undo, including those in a checkpoint from before there were undos. A checkpoint that's saved after an undo is refused by older versions of this package.
+
 ## Overriding the alarm
-An operator who has found a harmless cause can call `monitor.override_alarm("a crawler reloaded the old page")`. Assignment then resumes for the rest of that monitor's life, and each one has `is_after_override` set. Log that with the arm. An overridden monitor may ramp.
+An operator who has found a harmless cause can call `monitor.override_alarm("a crawler reloaded the old page")`. Assignment then resumes for the rest of that monitor's life, and each one has `is_after_override` set. Log that with the arm. An overridden monitor may ramp and undo.
 
 To forbid it, put the first of these lines in your package.stet's `limits` block, and a program that calls it won't build. `nobody may use other opt-outs` bans it too.
 ```
@@ -80,7 +104,7 @@ limits
 **The ban needs the second line too.** Without it, any module can swap an alarmed monitor for a new one, or for one from an old or edited checkpoint, and go on assigning with no tag. With it, only src/main can, so make or restore your monitor there, once, as the program starts. No limit stops someone from editing or deleting the saved checkpoint.
 
 ## Sharing a monitor in a server
-`locked port Experiment = Monitor { check, check_stages, ramp, assign, checkpoint }` lets the requests and the checker share one. The override can't be listed there. If you want it, make the port from a type of your own that holds the Monitor, and call it from a method of that type, where your limits still apply.
+`locked port Experiment = Monitor { check, check_stages, ramp, undo_ramp, assign, checkpoint }` lets the requests and the checker share one. The override can't be listed there. If you want it, make the port from a type of your own that holds the Monitor, and call it from a method of that type, where your limits still apply.
 
 **An alarm stops only its own monitor.** If several servers each have one, give them all the same checks. One that misses the counts which raised the alarm can go on assigning.
 
@@ -88,25 +112,27 @@ limits
 It's Lindon and Malek's sequential multinomial test, with a Dirichlet prior that's centered on your shares and weighs as much as 1,000 users. At a rate of 0.001, an even split that's really 60 to 40 is typically caught within 900 users, and one that's 50.5 to 49.5 within 200,000. A check of two arms takes about 0.2 µs.
 
 ## What's proved
-- The p-value never rises, and an alarm never clears. After each check, it's the lower of what it was and what those counts give. A ramp changes neither the p-value nor the status.
+- The p-value never rises, and an alarm never clears. After each check, it's the lower of what it was and what those counts give. A ramp or an undo changes neither the p-value nor the status.
 - A check is accepted exactly when it has a count for each arm in each stage, none has shrunk, and no arm's total is above 2^63 - 1. A rejected check changes nothing, and no method that edits a monitor lowers a count in any stage. `counts` and `worst_counts` are the totals over the stages.
-- A ramp is accepted exactly when it has a positive share for each arm, they add up to a million, and the monitor isn't `:alarmed`. A refused ramp changes nothing, and no other method that edits a monitor changes the shares or anyone's arm.
-- A ramp moves a user only from an arm whose share fell to one whose share rose.
+- A ramp is accepted exactly when it has a positive share for each arm, they add up to a million, and the monitor isn't `:alarmed`. A refused ramp changes nothing.
+- An undo is accepted exactly when a ramp is left to undo and the monitor isn't `:alarmed`. A refused undo changes nothing.
+- After an undo, the shares and every user's arm are what they were just before the ramp that it undid, whatever checks, overrides, restarts and other ramps and undos came between.
+- A ramp or an undo moves a user only from an arm whose share fell to one whose share rose. No other method that edits a monitor changes the shares or anyone's arm.
 - Assignment is refused exactly when the p-value is below the rate and there's been no override.
 - An override works only after the alarm, and no other method that edits a monitor makes one. An assignment is tagged exactly when its monitor has been overridden, and it gives the current stage.
 - A plan is accepted exactly when its shares are positive and add up to a million, its arms' names differ, and its rate is between 0 and 1. In every stage, each arm gets exactly its share of the million buckets.
-- A checkpoint that's written as JSON and read back can be restored under the plan that its experiment started with, and under no other. That gives the same stages, counts, worst counts and p-value, and every user the same arm, so it neither clears an alarm nor raises one. It never restores an override. A checkpoint whose shares or counts would have been refused is refused.
-- Over any run of checks, ramps, assignments, overrides and such restarts, everyone is assigned until the alarm, and nobody is assigned after it without an override and the tag.
+- A checkpoint that's written as JSON and read back can be restored under the plan that its experiment started with, and under no other. That gives the same stages, counts, worst counts, p-value and ramps to undo, and every user the same arm, so it neither clears an alarm nor raises one. It never restores an override. A checkpoint whose shares or counts would have been refused is refused, and so is one with an undo that had no ramp to undo.
+- Over any run of checks, ramps, undos, assignments, overrides and such restarts, everyone is assigned until the alarm, and nobody is assigned after it without an override and the tag.
 - No index or integer in the package is ever out of range.
 
-**Where the proofs stop.** They don't say that the p-value which some counts give is the right one, which bucket a user's id falls in, or just which buckets a ramp moves. A restart is taken to use the latest checkpoint, unedited. Storing that is your job, and an alarm that wasn't saved before a crash is lost unless a later check raises it again. So check the current counts before a restored monitor assigns anyone.
+**Where the proofs stop.** They don't say that the p-value which some counts give is the right one, which bucket a user's id falls in, just which buckets a ramp moves, or which reason a refusal gives. A restart is taken to use the latest checkpoint, unedited. Storing that is your job, and an alarm that wasn't saved before a crash is lost unless a later check raises it again. So check the current counts before a restored monitor assigns anyone.
 
 ## What's only tested or checked
 - **The false-alarm rate** rests on a published theorem, and that the code computes its statistic and p-value is only tested. The tests:
   - compare them with an 80-digit reference, at counts up to 2^63 - 1 and with up to a million arms or 20,000 stages
   - compare them with a model that takes one user at a time, and try the martingale property that the theorem needs, on generated plans of up to 40 arms. They try that property across generated stages too
-  - work out the exact chance of an alarm, over 2,000 checks of two arms, shorter runs of three and seven, and a run whose ramps depend on the counts.
-- That a ramp frees the highest buckets and hands them out lowest first is tested against a plain model. test/many_ramps.stet times 1,000 ramps and a restart.
+  - work out the exact chance of an alarm, over 2,000 checks of two arms, shorter runs of three and seven, and runs whose ramps and undos depend on the counts.
+- That a ramp frees the highest buckets and hands them out lowest first is tested against a plain model. test/many_ramps.stet times 1,000 ramps, a restart and 1,000 undos.
 - That the statistic is a number is checked on every call, which would otherwise panic. The proofs assume that it is, and a program that says `must not panic` can't be released with a call of `check` or `check_stages`.
 - **The ban** is the compiler's to enforce. test/hosts.sh shows that it stops a build, whether the override is called directly or through a server's own wrapper and port, that the `only` line stops another module from making or restoring a monitor, and that the other ways around it which we could think of don't build. No proof would catch a new function in this package that set the override or made an assignment itself, so the script also fails whenever a public function is added.
-- That the hash spreads users evenly over the buckets is tested. So is sharing a monitor between checks, ramps, assignments and overrides that race.
+- That the hash spreads users evenly over the buckets is tested. So is sharing a monitor between checks, ramps, undos, assignments and overrides that race.

@@ -67,6 +67,8 @@ An arm whose share falls by n gives up its n highest buckets. Those go, lowest f
 
 **Each sound stage makes a later fault somewhat slower to catch.** The stages' Bayes factors are multiplied, and a sound stage's is usually below 1, so the fault has to make up for it. With two arms, 10,000 evenly split users leave a factor of about 0.3. More arms or more users leave a smaller one.
 
+**Many short stages can hide a slight fault altogether,** since a skewed stage with few users has a factor below 1 too. An even split that's really 50.5 to 49.5 gives a p-value of 0.0007 with 200,000 users in one stage, 0.6 if they're in five stages, and 1 if they're in twenty. So ramp and undo no more often than you need to.
+
 A checkpoint from before there were ramps is read as stage 0. One that's saved after a ramp is refused by older versions of this package.
 
 ## Undoing a ramp
@@ -109,23 +111,41 @@ limits
 **An alarm stops only its own monitor.** If several servers each have one, give them all the same checks. One that misses the counts which raised the alarm can go on assigning.
 
 ## The test
-It's Lindon and Malek's sequential multinomial test, with a Dirichlet prior that's centered on your shares and weighs as much as 1,000 users. At a rate of 0.001, an even split that's really 60 to 40 is typically caught within 900 users, and one that's 50.5 to 49.5 within 200,000. A check of two arms takes about 0.2 µs.
+It's Lindon and Malek's sequential multinomial test, with a Dirichlet prior that's centered on your shares and weighs as much as 1,000 users. At a rate of 0.001, an even split that's really 60 to 40 is typically caught within 900 users, and one that's 50.5 to 49.5 within 200,000. Those figures are for one stage, with a fault that's there from the start. A check of two arms takes about 0.2 µs.
 
 ## What's proved
-- The p-value never rises, and an alarm never clears. After each check, it's the lower of what it was and what those counts give. A ramp or an undo changes neither the p-value nor the status.
-- A check is accepted exactly when it has a count for each arm in each stage, none has shrunk, and no arm's total is above 2^63 - 1. A rejected check changes nothing, and no method that edits a monitor lowers a count in any stage. `counts` and `worst_counts` are the totals over the stages.
-- A ramp is accepted exactly when it has a positive share for each arm, they add up to a million, and the monitor isn't `:alarmed`. A refused ramp changes nothing.
-- An undo is accepted exactly when a ramp is left to undo and the monitor isn't `:alarmed`. A refused undo changes nothing.
-- After an undo, the shares and every user's arm are what they were just before the ramp that it undid, whatever checks, overrides, restarts and other ramps and undos came between.
-- A ramp or an undo moves a user only from an arm whose share fell to one whose share rose. No other method that edits a monitor changes the shares or anyone's arm.
-- Assignment is refused exactly when the p-value is below the rate and there's been no override.
-- An override works only after the alarm, and no other method that edits a monitor makes one. An assignment is tagged exactly when its monitor has been overridden, and it gives the current stage.
-- A plan is accepted exactly when its shares are positive and add up to a million, its arms' names differ, and its rate is between 0 and 1. In every stage, each arm gets exactly its share of the million buckets.
-- A checkpoint that's written as JSON and read back can be restored under the plan that its experiment started with, and under no other. That gives the same stages, counts, worst counts, p-value and ramps to undo, and every user the same arm, so it neither clears an alarm nor raises one. It never restores an override. A checkpoint whose shares or counts would have been refused is refused, and so is one with an undo that had no ramp to undo.
-- Over any run of checks, ramps, undos, assignments, overrides and such restarts, everyone is assigned until the alarm, and nobody is assigned after it without an override and the tag.
-- No index or integer in the package is ever out of range.
+**Checks**
+- The p-value never rises, and an alarm never clears. After an accepted check, the p-value is the lower of what it was and what those counts give.
+- A check is accepted exactly when it has a count for each arm in each stage, none has shrunk, and no arm's total is above 2^63 - 1. A rejected check changes nothing.
+- No call lowers a monitor's count in any stage. `counts` and `worst_counts` are the totals over the stages.
 
-**Where the proofs stop.** They don't say that the p-value which some counts give is the right one, which bucket a user's id falls in, just which buckets a ramp moves, or which reason a refusal gives. A restart is taken to use the latest checkpoint, unedited. Storing that is your job, and an alarm that wasn't saved before a crash is lost unless a later check raises it again. So check the current counts before a restored monitor assigns anyone.
+**Assignment and the override**
+- Assignment is refused exactly when the p-value is below the rate and there's been no override.
+- An override works only after the alarm, and no other call on a monitor overrides it.
+- An assignment is tagged exactly when its monitor has been overridden, and it gives the current stage.
+- So everyone is assigned until the alarm, and after it nobody is without an override and the tag. That holds for any order of checks, ramps, undos, assignments, overrides and restarts.
+
+**Plans, ramps and undos**
+- A plan is accepted exactly when its shares are positive and add up to a million, its arms' names differ, and its rate is above 0 and below 1.
+- A ramp is accepted exactly when it has a positive share for each arm, they add up to a million, and the monitor isn't `:alarmed`.
+- An undo is accepted exactly when a ramp is left to undo and the monitor isn't `:alarmed`.
+- A refused ramp or undo changes nothing. An accepted one keeps the p-value and the status.
+- In every stage, each arm gets exactly its share of the million buckets.
+- A ramp or an undo moves a user only from an arm whose share fell to one whose share rose. No other call on a monitor changes the shares or anyone's arm.
+- After an undo, the shares and every user's arm are what they were just before the ramp that it undid, whatever checks, overrides, restarts and other ramps and undos came between.
+
+**Restarts**
+- A checkpoint that's written as JSON and read back can be restored under the plan that its experiment started with, and under no other.
+- A restart keeps the stages, counts, worst counts, p-value, ramps to undo and every user's arm. It neither clears an alarm nor raises one.
+- A restart forgets an override, so an overridden monitor comes back `:alarmed`.
+- A checkpoint is refused if it holds shares or counts that would have been refused, or an undo that had no ramp to undo.
+
+It's also proved that no index or integer in the package is ever out of range. Passing `assign_bucket` a number outside 0 to 999,999 panics in your own code.
+
+**Where the proofs stop**
+- They don't say that the p-value for some counts is the right one. So neither the false-alarm rate nor that a broken split gets caught is proved.
+- They don't say which bucket a user's id falls in, just which buckets a ramp moves, or which reason a refusal gives.
+- They follow one monitor, and take each restart to use its latest checkpoint, unedited. Storing that is your job. An alarm that wasn't saved before a crash is lost unless a later check raises it again, so check the current counts before a restored monitor assigns anyone.
 
 ## What's only tested or checked
 - **The false-alarm rate** rests on a published theorem, and that the code computes its statistic and p-value is only tested. The tests:

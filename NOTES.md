@@ -14,6 +14,7 @@
 9. Only a ramp or an undo changes shares. Either moves a user only from an arm whose share fell to an arm whose share rose.
 10. After an undo, every user has exactly the arm that they had just before the ramp that it undid.
 11. A refused undo changes nothing.
+12. A program or a package that imports this one can be released, whichever calls it uses.
 
 ## Other rules
 - A user's bucket is the XXH64 of their id, seeded with the XXH64 of the plan's name, modulo 1,000,000. In stage 0, arms take consecutive buckets in the plan's order. Changing either would move users in running experiments.

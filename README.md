@@ -155,4 +155,5 @@ It's also proved that no index or integer in the package is ever out of range. P
 - That a ramp frees the highest buckets and hands them out lowest first is tested against a plain model. test/many_ramps.stet times 1,000 ramps, a restart and 1,000 undos.
 - That the statistic is a number is checked on every call, which would otherwise panic. The proofs assume that it is, and a program that says `must not panic` can't be released with a call of `check` or `check_stages`.
 - **The ban** is the compiler's to enforce. test/hosts.sh shows that it stops a build, whether the override is called directly or through a server's own wrapper and port, that the `only` line stops another module from making or restoring a monitor, and that the other ways around it which we could think of don't build. No proof would catch a new function in this package that set the override or made an assignment itself, so the script also fails whenever a public function is added.
+- **That importers can be released** is tested. test/releases.sh releases the first example above, a program that ramps, undoes, overrides and restarts, and one that reaches this package through another. slow/each_call.sh releases an importer of each public function by itself. It takes a few minutes, so run it by hand after changing a claim.
 - That the hash spreads users evenly over the buckets is tested. So is sharing a monitor between checks, ramps, undos, assignments and overrides that race.

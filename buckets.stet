@@ -21,9 +21,18 @@ pub type Split { pub readonly shares: List<Int>, runs: List<Run> }
   claim every run in @runs { 0 <= run.arm < @shares.size }
   claim every arm, share in @shares { buckets_in(@runs, arm) == share }
 
+// History's claims call `new` and `ramped`, so those have a plain `require` of this. An importer
+// can't confirm a `proved require` on code that it never runs, and so couldn't be released.
+fn can_split(shares: [Int]) -> Bool {
+  claim result == are_valid_shares(shares)
+
+  shares.all(share => share > 0) and shares.sum(share => i128(share)) == total_parts
+}
+
 // Gives each arm the next `share` of the buckets.
+// allow(slow-guard): it goes through the shares anyway.
 pub fn Split.new(shares: [Int]) -> Split {
-  proved require are_valid_shares(shares)
+  require can_split(shares)
 
   claim result.shares == shares and result.is_consecutive()
 
@@ -48,8 +57,9 @@ pub fn Split.new(shares: [Int]) -> Split {
 // An arm whose share falls by n gives up its n highest buckets. Those go, lowest first, to the arms
 // whose shares rise, filling each in the plan's order. A restart replays its ramps, so changing
 // this would move the users of running experiments.
+// allow(slow-guard): it goes through the shares anyway.
 pub fn Split.ramped(self, shares: [Int]) -> Split {
-  proved require shares.size == @shares.size and are_valid_shares(shares)
+  require shares.size == @shares.size and can_split(shares)
 
   claim result.shares == shares
   claim every bucket: Bucket {
@@ -207,13 +217,13 @@ pub spec fn split_after(stages: [List<Int>]) -> Split? {
 
 // These two are optional because a proof allows that a call may run out of memory.
 fn first_split(shares: [Int]) -> Split? {
-  proved require are_valid_shares(shares)
+  require can_split(shares)
 
   Split.new(shares)
 }
 
 fn next_split(split: Split, shares: [Int]) -> Split? {
-  proved require are_valid_shares(shares)
+  require can_split(shares)
 
   if shares.size == split.shares.size { split.ramped(shares) } else { none }
 }

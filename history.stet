@@ -26,7 +26,8 @@ pub type History {
   claim buckets.split_after(@standing) == @split
   claim @standing == standing_after(@standing[0], @changes)
   claim are_allowed(@standing[0], @changes)
-  claim are_snapshots_of(@snapshots, @standing, @standing.size)
+  claim are_in_order(@snapshots, @standing.size)
+  claim every snapshot in @snapshots { snapshot.is_of(@standing) }
 
 pub fn History.new(shares: [Int]) -> History {
   proved require are_valid_shares(shares)
@@ -67,7 +68,8 @@ pub fn History.undo(edit self) {
   var reached = @snapshots.pop() else Snapshot { depth: 1, split: Split.new(@standing[0]) }
   while reached.depth < goal {
     invariant reached.depth <= goal and reached.is_of(@standing)
-    invariant are_snapshots_of(@snapshots, @standing, reached.depth)
+    invariant are_in_order(@snapshots, reached.depth)
+    invariant every snapshot in @snapshots { snapshot.is_of(@standing) }
     decreases goal - reached.depth
 
     @snapshots.push(reached)
@@ -107,10 +109,6 @@ spec fn Snapshot.is_of(self, standing: [List<Int>]) -> Bool {
   0 < @depth <= standing.size
     and @split.shares == standing[@depth - 1]
     and buckets.split_after(standing[..@depth]) == @split
-}
-
-spec fn are_snapshots_of(snapshots: [Snapshot], standing: [List<Int>], depth: Int) -> Bool {
-  are_in_order(snapshots, depth) and every snapshot in snapshots { snapshot.is_of(standing) }
 }
 
 // Each is deeper than those before it, and none is as deep as this.

@@ -1,0 +1,42 @@
+import cores
+import io
+import json
+import ratio_alarm { Arm, Checkpoint, Monitor, Plan }
+
+const file: Path = "checkout.json"
+
+locked port Experiment = Monitor { check, check_stages, ramp, undo_ramp, assign, checkpoint }
+
+// Makes a call of the monitor, and then saves it.
+fn saved<T, E>(call: fn() -> T fails E) -> T {
+  answer = call()
+  save()
+  answer
+}
+
+fn save() { io.save(file, json.encode(Experiment.checkpoint())) }
+
+// Only a missing file means a new experiment. After any other failure, don't start.
+fn load(plan: Plan) -> Monitor {
+  text = io.read(file) catch io.Error { reason: :missing, .. } { return Monitor.new(plan) }
+  Monitor.restore(plan, json.decode<Checkpoint>(text))
+}
+
+fn main() {
+  arms = [Arm { name: "old", share: 500_000 }, Arm { name: "new", share: 500_000 }]
+  plan = Plan.new("checkout", arms, false_alarm_rate: 0.001)
+
+  // Start your server's cores inside this block. Here, two callers check at once.
+  with Experiment = load(plan) {
+    _ = cores.map([[5_000, 4_700], [5_300, 4_700]], counts => {
+      _ = saved(() => Experiment.check(counts)) catch error {
+        Log.line("{error}")
+        return false
+      }
+
+      true
+    })
+  }
+
+  Console.print("after a restart: {load(plan).status()}")  // after a restart: alarmed
+}

@@ -1,3 +1,4 @@
+import sim
 import system { FakeDisk }
 import tasks
 
@@ -29,4 +30,72 @@ test "a restart keeps both of two ramps at once" {
     restarted = load(checkout())
     expect restarted.stage() == 2 and restarted.checkpoint() == Experiment.checkpoint()
   }
+}
+
+// The first arm's count in every stage, or its share, in steps of 100 or 100,000.
+type Steps = Int where 1 <= it <= 9
+type Request = check(Steps) | ramp(Steps) | undo
+type Requests = List<Request> where it.size <= 3
+
+fn Request.make(self) {
+  match self {
+    :check(steps) => {
+      stages = Experiment.checkpoint().stage_count()
+      _ = Experiment.check_stages(List.filled<List<Int>>(stages, [steps * 100, 500]))
+    }
+    :ramp(steps) => Experiment.ramp([steps * 100_000, (10 - steps) * 100_000])
+    :undo => Experiment.undo_ramp()
+  }
+}
+
+fn Checkpoint.stage_count(self) -> Int {
+  (Monitor.restore(checkout(), self) catch e { panic("{e}") }).stage() + 1
+}
+
+// Returns the monitor as the request left it, if its caller was answered. A refusal is an answer
+// too, since it may tell of an earlier request whose own save failed.
+fn Request.send(self) -> Checkpoint? {
+  var left: Checkpoint? = none
+  saved(() => {
+    @make() catch _ {
+      left = Experiment.checkpoint()
+      fail Refused {}
+    }
+
+    left = Experiment.checkpoint()
+  }) catch failure {
+    if failure is not Refused(_) { return none }
+  }
+
+  left
+}
+
+data Refused {}
+
+fn expect_kept(answered: Checkpoint, restarted: Monitor) {
+  before = Monitor.restore(checkout(), answered)
+  expect restarted.p_value <= before.p_value and restarted.stage() >= before.stage()
+  for stage, row in before.counts_by_stage {
+    expect restarted.shares_by_stage[stage] == before.shares_by_stage[stage]
+    for arm, count in row { expect restarted.counts_by_stage[stage][arm] >= count }
+  }
+}
+
+test "whatever races, fails or times out, a restart loses nothing that was answered" (
+  requests: Requests,
+) {
+  with Experiment = load(checkout()) {
+    answers = simulate(() => tasks.map(requests, request => {
+      tasks.limit_waits(drawn_deadline(), () => request.send())
+    }))
+
+    Disk.restart(Sim.below(9))  // The power fails.
+    for answer in answers {
+      if answer is some(answered) { expect_kept(answered, load(checkout())) }
+    }
+  }
+}
+
+fn drawn_deadline() -> Duration {
+  if Sim.below(3) == 0 { 1ms * Sim.below(40) } else { forever }
 }

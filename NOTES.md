@@ -15,6 +15,7 @@
 10. After an undo, every user has exactly the arm that they had just before the ramp that it undid.
 11. A refused undo changes nothing.
 12. A program or a package that imports this one can be released, whichever calls it uses.
+13. If I share and save a monitor as README.md shows, a restart loses no check, ramp or undo whose caller has been answered.
 
 ## Other rules
 - A user's bucket is the XXH64 of their id, seeded with the XXH64 of the plan's name, modulo 1,000,000. In stage 0, arms take consecutive buckets in the plan's order. Changing either would move users in running experiments.

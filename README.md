@@ -38,7 +38,7 @@ demo/main.stet follows an experiment from a logging bug to the alarm and an over
 | `monitor.assign(user)` | Returns the user's `arm`, its `position`, the `stage` and the tag `is_after_override`. It fails with `Halted` after the alarm. |
 | `monitor.assign_bucket(bucket)` | The same, for your own hash or random number from 0 to 999,999. |
 | `monitor.override_alarm(reason)` | Resumes assignment after the alarm. |
-| `monitor.checkpoint()`, `Monitor.restore(plan, checkpoint)` | Carry a monitor over a restart. A new monitor knows of no alarm, so save the checkpoint, which can be written as JSON, after each check, ramp and undo. `restore` fails with `WrongPlan` unless the plan's name, arms and rate are those that the experiment started with. It also refuses bad shares or counts, and an undo that had no ramp to undo. |
+| `monitor.checkpoint()`, `Monitor.restore(plan, checkpoint)` | Carry a monitor over a restart. A new monitor knows of no alarm, so save the checkpoint, which can be written as JSON, after each check, ramp and undo. If callers share the monitor, do that as [shown below](#sharing-a-monitor-in-a-server). `restore` fails with `WrongPlan` unless the plan's name, arms and rate are those that the experiment started with. It also refuses bad shares or counts, and an undo that had no ramp to undo. |
 
 **Count each user once.** The false-alarm rate holds for users who were assigned independently, so counting page views or repeat visits will raise the alarm on a sound split. Read all the arms' counts as of the same moment, too.
 
@@ -106,7 +106,65 @@ limits
 **The ban needs the second line too.** Without it, any module can swap an alarmed monitor for a new one, or for one from an old or edited checkpoint, and go on assigning with no tag. With it, only src/main can, so make or restore your monitor there, once, as the program starts. No limit stops someone from editing or deleting the saved checkpoint.
 
 ## Sharing a monitor in a server
-`locked port Experiment = Monitor { check, check_stages, ramp, undo_ramp, assign, checkpoint }` lets the requests and the checker share one. The override can't be listed there. If you want it, make the port from a type of your own that holds the Monitor, and call it from a method of that type, where your limits still apply.
+This program shares one monitor between cores. A restart loses no check, ramp or undo whose caller has been answered.
+
+```stet
+import cores
+import io
+import json
+import acme/ratio_alarm { Arm, Checkpoint, Monitor, Plan }
+import semaphore
+
+const file: Path = "checkout.json"
+
+locked port Experiment = Monitor { check, check_stages, ramp, undo_ramp, assign, checkpoint }
+locked port Turns = semaphore.Semaphore
+
+// Makes a call of the monitor, and saves it before the caller is answered. Callers take turns, or
+// an older checkpoint could replace a newer one. It saves after a refusal too, since that may tell
+// of an earlier call whose own save failed.
+fn saved<T, E>(call: fn() -> T fails E) -> T {
+  semaphore.with_permit(Turns, () => {
+    answer = call() catch refusal {
+      save()
+      fail refusal
+    }
+
+    save()
+    answer
+  })
+}
+
+fn save() { io.save(file, json.encode(Experiment.checkpoint())) }
+
+// Only a missing file means a new experiment. After any other failure, don't start.
+fn load(plan: Plan) -> Monitor {
+  text = io.read(file) catch io.Error { reason: :missing, .. } { return Monitor.new(plan) }
+  Monitor.restore(plan, json.decode<Checkpoint>(text))
+}
+
+fn main() {
+  arms = [Arm { name: "old", share: 500_000 }, Arm { name: "new", share: 500_000 }]
+  plan = Plan.new("checkout", arms, false_alarm_rate: 0.001)
+
+  // Start your server's cores inside this block. Here, two callers check at once.
+  with Experiment = load(plan), Turns = semaphore.Semaphore.new(1) {
+    _ = cores.map([[5_000, 4_700], [5_300, 4_700]], counts => {
+      _ = saved(() => Experiment.check(counts)) catch error {
+        Log.line("{error}")  // The lower counts are rejected if they come second.
+        return
+      }
+    })
+  }
+
+  Console.print("after a restart: {load(plan).status()}")  // after a restart: alarmed
+}
+```
+**Make every check, ramp and undo inside `saved`.** Saving after each call isn't enough, since two saves can finish in either order. Requests call `Experiment.assign(user)` directly, and never wait for a save. Give each process its own file. Before a release, `stet needs src/main.stet --fix` adds that file to your limits.
+
+If the save fails, `saved` fails with its error, and that isn't an answer. The running monitor has had the call, so an alarm still stops assignment, but a restart may lose it until another save works. So send it again.
+
+The override can't be listed in the port. If you want it, make the port from a type of your own that holds the Monitor, and call it from a method of that type, where your limits still apply.
 
 **An alarm stops only its own monitor.** If several servers each have one, give them all the same checks. One that misses the counts which raised the alarm can go on assigning.
 
@@ -156,4 +214,5 @@ It's also proved that no index or integer in the package is ever out of range. P
 - That the statistic is a number is checked on every call, which would otherwise panic. The proofs assume that it is, and a program that says `must not panic` can't be released with a call of `check` or `check_stages`.
 - **The ban** is the compiler's to enforce. test/hosts.sh shows that it stops a build, whether the override is called directly or through a server's own wrapper and port, that the `only` line stops another module from making or restoring a monitor, and that the other ways around it which we could think of don't build. No proof would catch a new function in this package that set the override or made an assignment itself, so the script also fails whenever a public function is added.
 - **That importers can be released** is tested. test/releases.sh releases the first example above, a program that ramps, undoes, overrides and restarts, and one that reaches this package through another. slow/each_call.sh releases an importer of each public function by itself. It takes a few minutes, so run it by hand after changing a claim.
+- **The way to share and save** is tested. It's demo/sharing.stet, whose tests simulate racing callers, a failing disk, deadlines and a power cut. test/sharing.sh builds it from this page, and races two checks, and two ramps, 200 times on real cores.
 - That the hash spreads users evenly over the buckets is tested. So is sharing a monitor between checks, ramps, undos, assignments and overrides that race.

@@ -2,7 +2,7 @@ import sim
 import system { FakeDisk }
 import tasks
 
-with Fs, Disk, FileInfo, FileControl = FakeDisk.new()
+with Fs, Disk, FileInfo, FileControl = FakeDisk.new(), Turns = semaphore.Semaphore.new(1)
 
 fn checkout() -> Plan {
   arms = [Arm { name: "old", share: 500_000 }, Arm { name: "new", share: 500_000 }]

@@ -1,0 +1,45 @@
+// Skews that last over many stages.
+import ./helpers { plan_of }
+import ./ratio_alarm { Monitor }
+
+// Starts with the first of these shares, and ramps to each of the others.
+fn ramped_through(shares: [List<Int>]) -> Monitor {
+  var monitor = Monitor.new(plan_of(shares[0]))
+  for later in shares[1..] { monitor.ramp(later) }
+  monitor
+}
+
+test "a slight skew is caught over many stages with the same shares" {
+  stages = each(100, 1_000)
+  var monitor = ramped_through(List.filled<List<Int>>(stages, [500_000, 500_000]))
+  expect monitor.check_stages(List.filled<List<Int>>(stages, [5_050, 4_950])) == :alarmed
+}
+
+test "a monitor that never ramps gives the one stage's own p-value" {
+  var monitor = Monitor.new(plan_of([500_000, 500_000]))
+  expect monitor.check([505_000, 495_000]) == :alarmed
+  expect (monitor.p_value / 6.41080e-21 - 1.0).abs() < 5e-6
+}
+
+// The first arm's share slides from 60% to 40.2%, and it has this many extra users in each stage.
+fn after_sliding(extra: Int) -> Monitor {
+  var monitor =
+    ramped_through(List.filled_by<List<Int>>(100, k => [600_000 - 2_000 * k, 400_000 + 2_000 * k]))
+  _ = monitor.check_stages(monitor.shares_by_stage.map(shares => {
+    row: List<Int> = [shares[0] / 100 + extra, shares[1] / 100 - extra]
+    row
+  }))
+
+  monitor
+}
+
+test "sliding shares raise no alarm by themselves" {
+  monitor = after_sliding(extra: 0)
+  expect monitor.status() == :watching and monitor.p_value == 1.0
+}
+
+test "a slight skew is caught as the shares slide, and a restart keeps the alarm" {
+  monitor = after_sliding(extra: 50)
+  expect monitor.status() == :alarmed
+  expect Monitor.restore(monitor.plan, monitor.checkpoint()).status() == :alarmed
+}

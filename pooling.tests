@@ -1,5 +1,6 @@
 // Skews that last over many stages.
-import ./helpers { plan_of }
+import random
+import ./helpers { draw_shares, plan_of }
 import ./ratio_alarm { Monitor }
 
 // Starts with the first of these shares, and ramps to each of the others.
@@ -42,4 +43,32 @@ test "a slight skew is caught as the shares slide, and a restart keeps the alarm
   monitor = after_sliding(extra: 50)
   expect monitor.status() == :alarmed
   expect Monitor.restore(monitor.plan, monitor.checkpoint()).status() == :alarmed
+}
+
+type ArmCount = Int where 2 <= it <= 5
+type StageCount = Int where 1 <= it <= 1_000
+
+// No arm's share is below 5%, so in one stage this loss would be caught many times over.
+test "an arm that loses 3% of two million users is caught, however they're cut into stages" (
+  seed: u64,
+  arms: ArmCount,
+  stages: StageCount,
+) {
+  var rng = random.new(seed)
+  var monitor = Monitor.new(plan_of(draw_shares(edit rng, arms, block: 50_000)))
+  while monitor.stage() + 1 < stages {
+    match rng.below(3) {
+      0 => monitor.ramp(draw_shares(edit rng, arms, block: 50_000))
+      1 => monitor.ramp(monitor.shares_by_stage[monitor.stage()])
+      else => monitor.undo_ramp() catch :no_ramp_left {}
+    }
+  }
+
+  sound = monitor.shares_by_stage.map(row => row.map(share => share * 2 / stages))
+  var skewed = copy sound
+  loser = rng.below(arms)
+  for edit row in skewed { row[loser] = row[loser] * 97 / 100 }
+  expect monitor.check_stages(skewed) == :alarmed
+
+  expect ramped_through(monitor.shares_by_stage).check_stages(sound) == :watching
 }

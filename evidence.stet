@@ -8,6 +8,10 @@
 //
 // Each stage has its own factor, and each user changes only their own stage's. A stage's shares are
 // fixed before its first user, so the product is a martingale too, however they were chosen.
+//
+// But each stage's factor learns of a skew afresh, so the product misses one that's slight and
+// lasts. The pooled factor looks for one skew that's in every stage. It's a supermartingale, so the
+// mean of the two is one too, and that's all that Ville's inequality needs.
 
 import math { tau }
 import ./plan { are_valid_shares, total_parts }
@@ -18,9 +22,14 @@ const prior_users = 1_000
 
 type Share = Int where 0 < it <= total_parts
 
-// Returns the p-value of these counts by themselves: 1 over the product of the stages' Bayes
-// factors, and at most 1. Both lists have a row for each stage.
-pub fn p_value_of(shares: [List<Int>], counts: [List<Int>]) -> F64 {
+// How the stages' evidence is combined. With one stage, the two rules agree.
+pub type Rule =
+  | pooled   // The mean of the pooled factor and the product of the stages' own factors.
+  | product  // The product alone, for an experiment that ramped before there was pooling.
+
+// Returns the p-value of these counts by themselves: 1 over their evidence, and at most 1. Both
+// lists have a row for each stage.
+pub fn p_value_of(rule: Rule, shares: [List<Int>], counts: [List<Int>]) -> F64 {
   proved require can_judge(shares, counts)
 
   claim 0.0 <= result <= 1.0
@@ -29,32 +38,43 @@ pub fn p_value_of(shares: [List<Int>], counts: [List<Int>]) -> F64 {
   // A stage with no users has a factor of 1. The formula gives that too, but a proof can't follow
   // its logarithms, so this leaves out such stages at the end.
   last = counts.find_last_where(row => row.any(count => count != 0)) else return 1.0
-  p_value_by_formula(shares[..last + 1], counts[..last + 1])
+  p_value_by_formula(rule, shares[..last + 1], counts[..last + 1])
 }
 
 pub spec fn can_judge(shares: [List<Int>], counts: [List<Int>]) -> Bool {
   counts.size == shares.size and every stage, row in counts {
     are_valid_shares(shares[stage])
       and row.size == shares[stage].size
+      and row.size == shares[0].size
       and every count in row { count >= 0 }
   }
 }
 
-fn p_value_by_formula(shares: [List<Int>], counts: [List<Int>]) -> F64 {
+fn p_value_by_formula(rule: Rule, shares: [List<Int>], counts: [List<Int>]) -> F64 {
   proved require can_judge(shares, counts)
 
   claim 0.0 <= result <= 1.0
 
   // One stage's factor may be too large for a float and another's too small, so add their
   // logarithms.
-  var evidence = Sum {}
-  for stage, row in counts { evidence.add(log_evidence(shares[stage], row)) }
-  odds = (-evidence.total).exp()
+  var product = Sum {}
+  for stage, row in counts { product.add(log_evidence(shares[stage], row)) }
+
+  // With one stage, the pooled factor is that stage's own.
+  var evidence = product.total
+  if rule == :pooled and counts.size > 1 {
+    evidence = log_of_mean(evidence, log_pooled_evidence(shares, counts))
+  }
+
+  odds = (-evidence).exp()
 
   // A NaN would never be below the false-alarm rate, and so would silence the alarm.
   if not (odds >= 0.0) { panic("the evidence isn't a number") }
   min(odds, 1.0)
 }
+
+// Returns the logarithm of the mean of two numbers, given theirs.
+fn log_of_mean(a: F64, b: F64) -> F64 { max(a, b) + (0.5 + 0.5 * (-(a - b).abs()).exp()).ln() }
 
 // This is Kahan's summation. Over many arms or stages, a plain sum's rounding shows in the p-value.
 type Sum { total: F64 = 0.0, overshoot: F64 = 0.0 }
@@ -87,6 +107,40 @@ fn log_evidence(shares: [Int], counts: [Int]) -> F64 {
   }
 
   evidence.total - remainder_growth(F64(prior_users), F64(prior_users) + F64(users))
+}
+
+// An arm's users over all of the stages, how many its shares called for, and the difference.
+type Tally { users: Sum = Sum {}, due: Sum = Sum {}, excess: Sum = Sum {} }
+
+// Returns the logarithm of the pooled factor. That's one stage's factor, with the first stage's
+// prior, except that each arm is expected to have what its shares called for in all of the stages.
+// README.md says why it's a supermartingale.
+fn log_pooled_evidence(shares: [List<Int>], counts: [List<Int>]) -> F64 {
+  proved require can_judge(shares, counts) and counts.size > 0
+
+  var tallies = List.filled(shares[0].size, Tally {}), all_users = Sum {}
+  for stage, row in counts {
+    users = row.sum(count => i128(count))
+    all_users.add(F64(users))
+    for at, count in row {
+      share: Share = shares[stage][at]
+      tallies[at].users.add(F64(count))
+      tallies[at].due.add(from_parts(users * share))
+      tallies[at].excess.add(from_parts(i128(count) * total_parts - users * share))
+    }
+  }
+
+  var evidence = Sum {}
+  for at, tally in tallies {
+    prior = from_parts(i128(prior_users) * shares[0][at])
+    observed = prior + tally.users.total
+    expected = prior + tally.due.total
+    evidence.add(
+      deviance(observed, expected, tally.excess.total) + remainder_growth(prior, observed)
+    )
+  }
+
+  evidence.total - remainder_growth(F64(prior_users), F64(prior_users) + all_users.total)
 }
 
 fn from_parts(parts: i128) -> F64 { F64(parts) / F64(total_parts) }

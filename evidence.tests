@@ -32,7 +32,7 @@ test "the p-value matches a reference, for two arms or more" {
     ([1, 9, 90, 900, 9_000, 990_000], [1, 0, 3, 4, 130, 9900], 0.0419659036754823),
   )
 
-  expect is_close(p_value_of([shares], [counts]) / reference, 1.0)
+  expect is_close(p_value_of(each(Rule.all), [shares], [counts]) / reference, 1.0)
 }
 
 // The arms are equal, so it can't matter which two of them are off. The reference is the same.
@@ -50,7 +50,7 @@ test "users who move between any two neighboring arms give the same p-value" {
     var counts = List.filled(arms, users)
     counts[at - 1] -= moved
     counts[at] += moved
-    expect is_close(p_value_of([shares], [counts]) / reference, 1.0)
+    expect is_close(p_value_of(:pooled, [shares], [counts]) / reference, 1.0)
   }
 }
 
@@ -84,7 +84,7 @@ test "the evidence and the p-value match a model that takes one user at a time" 
 
   // Past this, the p-value is too small for a float to hold all of its digits.
   if score < 700.0 {
-    expect is_close(-p_value_of([shares], [counts]).ln(), max(score, 0.0))
+    expect is_close(-p_value_of(:pooled, [shares], [counts]).ln(), max(score, 0.0))
   }
 }
 
@@ -135,14 +135,15 @@ test "the stages' factors are multiplied before the p-value is capped" {
     ),
   )
 
-  expect is_close(p_value_of(shares, counts) / reference, 1.0)
+  expect is_close(p_value_of(:product, shares, counts) / reference, 1.0)
 }
 
 // The logarithms add up to -260,221 before the last stage all but cancels them.
 test "the p-value is still accurate after 20,000 stages" {
   var counts = List.filled<List<Int>>(20_000, [100_000_000_000_000, 100_000_000_000_000])
   counts.push([379_938, 0])
-  expect (p_value_of(counts.map(_ => even), counts) / 6.36829614139332e-4 - 1.0).abs() < 1e-9
+  expect (p_value_of(:product, counts.map(_ => even), counts) / 6.36829614139332e-4 - 1.0).abs()
+    < 1e-9
 }
 
 // The martingale property again, for a user of any stage, since logs arrive late. It's on the
@@ -163,9 +164,116 @@ test "under a sound split, a user in any stage leaves the mean of 1 / p as it wa
     for arm, share in row {
       var next = copy counts
       next[stage][arm] += 1
-      mean_growth += F64(share) / 1e6 * p_value_of(shares, counts) / p_value_of(shares, next)
+      mean_growth += F64(share) / 1e6 * p_value_of(:product, shares, counts)
+        / p_value_of(:product, shares, next)
     }
 
     expect is_close(mean_growth, 1.0)
   }
+}
+
+// The same 80-digit reference, for README.md's formula. The pooled factor is the smaller in most of
+// these, so they check it apart from the p-value.
+test "the pooled factor and its p-value match a reference, up to the largest counts" {
+  (shares, counts, pooled, p_value): (List<List<Int>>, List<List<Int>>, F64, F64) = each(
+    (
+      [even, [10_000, 990_000], [800_000, 200_000]],
+      [[5170, 4830], [0, 0], [8140, 1860]],
+      8.55896678586632,
+      1.9341911500539e-4,
+    ),
+    (
+      [[100_000, 400_000, 500_000], [500_000, 100_000, 400_000]],
+      [[900, 4100, 5000], [5000, 1000, 4000]],
+      -1.56429014915088,
+      0.64833257791223,
+    ),
+    ([[1, 999_999], even], [[3, 100], [5200, 4800]], -2.47806754758998, 3.06206448206432e-9),
+    (
+      [[333_333, 666_667], [900_000, 100_000]],
+      [
+        [1_666_665_005_000_000_001, 3_333_335_000_000_000_000],
+        [3_600_000_008_000_000_000, 399_999_994_000_000_000],
+      ],
+      2.38784225246612,
+      3.92700986727862e-10,
+    ),
+  )
+
+  expect is_close(log_pooled_evidence(shares, counts), pooled)
+  expect is_close(p_value_of(:pooled, shares, counts) / p_value, 1.0)
+}
+
+// The product is about 1e-112997 here, so the p-value is all the pooled factor's.
+test "the pooled factor is still accurate after 20,000 stages" {
+  shares =
+    List.filled_by<List<Int>>(20_000, at => if at % 2 == 0 { even } else { [250_000, 750_000] })
+  counts = shares.map(row => {
+    skewed: List<Int> = [row[0] * 200_000_000 + 400_000, row[1] * 200_000_000 - 400_000]
+    skewed
+  })
+
+  expect is_close(p_value_of(:pooled, shares, counts) / 1.83753617857059e-7, 1.0)
+}
+
+test "over stages with the same shares, the pooled factor is that of one stage with all the users" (
+  weights: Weights,
+  first: [u16; most_arms],
+  later: List<[u16; most_arms]>,
+) {
+  shares = shares_of(weights)
+  counts = ([first] + later).map(row => List.filled_by(shares.size, at => Int(row[at])))
+  totals = List.filled_by(shares.size, at => counts.sum(row => row[at]))
+  expect is_close(
+    log_pooled_evidence(counts.map(_ => shares), counts),
+    log_evidence(shares, totals),
+  )
+}
+
+// Up to six stages of any shares, whose counts are near what those call for. Some have no users.
+fn draw_stages(seed: u64) -> (List<List<Int>>, List<List<Int>>) {
+  var rng = random.new(seed)
+  arms = 2 + rng.below(5)
+  shares = List.filled_by(1 + rng.below(6), _ => draw_shares(edit rng, arms))
+  counts = shares.map(row => {
+    users = rng.below(3) * 10.pow(rng.below(7))
+    row.map(share => {
+      mean = share * users / 1_000_000
+      max(0, mean + (rng.below(9) - 4) * mean.isqrt() + rng.below(min(users, 3) + 1))
+    })
+  })
+
+  (shares, counts)
+}
+
+// The product's mean stays as it was, so with this, the mean of the two never rises either.
+test "under a sound split, a user in any stage never raises the mean of the pooled factor" (
+  seed: u64,
+) {
+  (shares, counts) = draw_stages(seed)
+  before = log_pooled_evidence(shares, counts)
+  expect log_pooled_evidence(shares, counts.map(row => row.map(_ => 0))) == 0.0
+  for stage, row in shares {
+    var mean_growth = 0.0
+    for arm, share in row {
+      var next = copy counts
+      next[stage][arm] += 1
+      mean_growth += F64(share) / 1e6 * (log_pooled_evidence(shares, next) - before).exp()
+    }
+
+    expect mean_growth < 1.0 or is_close(mean_growth, 1.0)
+  }
+}
+
+test "pooling at most doubles a p-value, and doesn't change one stage's at all" (seed: u64) {
+  (shares, counts) = draw_stages(seed)
+  expect p_value_of(:pooled, shares, counts) <= 2.000000001 * p_value_of(:product, shares, counts)
+  expect p_value_of(:pooled, shares[..1], counts[..1])
+    == p_value_of(:product, shares[..1], counts[..1])
+}
+
+test "any counts give a finite pooled factor" (seed: u64, counts: List<[Count; 3]>) {
+  var rng = random.new(seed)
+  rows = ([[0; 3]] + counts).map(row => List.filled_by(3, at => Int(row[at])))
+  expect log_pooled_evidence(rows.map(_ => draw_shares(edit rng, arms: 3)), rows).is_finite()
 }

@@ -60,8 +60,8 @@ pub unique type Monitor {
   claim @counts.size == @plan.arms.size and are_totals(@counts, @counts_by_stage)
   claim @worst_counts.size == @counts.size and are_totals(@worst_counts, @worst_counts_by_stage)
   claim 0.0 <= @p_value <= 1.0
-  claim @p_value == evidence.p_value_of(@shares_by_stage, @worst_counts_by_stage)
-  claim @p_value <= evidence.p_value_of(@shares_by_stage, @counts_by_stage)
+  claim @p_value == evidence.p_value_of(:product, @shares_by_stage, @worst_counts_by_stage)
+  claim @p_value <= evidence.p_value_of(:product, @shares_by_stage, @counts_by_stage)
   claim if @p_value == 1.0 { are_zero(@worst_counts_by_stage) }
   claim if @override_reason is not none { @p_value < @plan.false_alarm_rate }
   claim every method { @p_value <= old @p_value and identical(@plan, old @plan) }
@@ -122,7 +122,7 @@ pub fn Monitor.check(edit self, counts: [Int]) -> Status fails CheckError {
   claim if fails { identical(self, old self) }
   claim if succeeds { @counts == counts and result == @status() }
   claim if succeeds {
-    @p_value == min(old @p_value, evidence.p_value_of(@shares_by_stage, [counts]))
+    @p_value == min(old @p_value, evidence.p_value_of(:product, @shares_by_stage, [counts]))
   }
 
   claim @worst_counts == if @p_value < old @p_value { counts } else { old @worst_counts }
@@ -138,14 +138,14 @@ pub fn Monitor.check_stages(edit self, rows: [List<Int>]) -> Status fails CheckE
   claim if fails { identical(self, old self) }
   claim if succeeds { @counts_by_stage == rows and result == @status() }
   claim if succeeds {
-    @p_value == min(old @p_value, evidence.p_value_of(@shares_by_stage, rows))
+    @p_value == min(old @p_value, evidence.p_value_of(:product, @shares_by_stage, rows))
   }
 
   claim @worst_counts_by_stage
     == if @p_value < old @p_value { rows } else { old @worst_counts_by_stage }
 
   totals = accepted_totals(@plan, @counts_by_stage, rows)
-  p_value = evidence.p_value_of(@shares_by_stage, rows)
+  p_value = evidence.p_value_of(:product, @shares_by_stage, rows)
   if p_value < @p_value {
     @p_value = p_value
     @worst_counts_by_stage = rows
@@ -387,13 +387,14 @@ pub fn Monitor.restore(take plan: Plan, checkpoint: Checkpoint) -> Monitor
 
   claim if succeeds {
     result.p_value == min(
-      evidence.p_value_of(result.shares_by_stage, saved.worst_counts),
-      evidence.p_value_of(result.shares_by_stage, saved.counts),
+      evidence.p_value_of(:product, result.shares_by_stage, saved.worst_counts),
+      evidence.p_value_of(:product, result.shares_by_stage, saved.counts),
     )
   }
 
   claim if succeeds
-      and result.p_value == evidence.p_value_of(result.shares_by_stage, saved.worst_counts) {
+      and result.p_value
+        == evidence.p_value_of(:product, result.shares_by_stage, saved.worst_counts) {
     if result.p_value < 1.0 or are_zero(saved.worst_counts) {
       result.worst_counts_by_stage == saved.worst_counts
     }

@@ -95,7 +95,7 @@ fn log_evidence(shares: [Int], counts: [Int]) -> F64 {
   proved require are_valid_shares(shares) and counts.size == shares.size
   proved require every count in counts { count >= 0 }
 
-  users = counts.sum(count => i128(count))
+  users = users_in(counts)
   var evidence = Sum {}
   for at in 0..shares.size {
     share: Share = shares[at]
@@ -118,20 +118,12 @@ type Tally { users: Sum = Sum {}, due: Sum = Sum {}, excess: Sum = Sum {} }
 fn log_pooled_evidence(shares: [List<Int>], counts: [List<Int>]) -> F64 {
   proved require can_judge(shares, counts) and counts.size > 0
 
-  var tallies = List.filled(shares[0].size, Tally {}), all_users = Sum {}
-  for stage, row in counts {
-    users = row.sum(count => i128(count))
-    all_users.add(F64(users))
-    for at, count in row {
-      share: Share = shares[stage][at]
-      tallies[at].users.add(F64(count))
-      tallies[at].due.add(from_parts(users * share))
-      tallies[at].excess.add(from_parts(i128(count) * total_parts - users * share))
-    }
-  }
+  var tallies = List.filled(shares[0].size, Tally {})
+  for stage, row in counts { add_stage(edit tallies, shares[stage], row) }
 
-  var evidence = Sum {}
+  var evidence = Sum {}, users = Sum {}
   for at, tally in tallies {
+    users.add(tally.users.total)
     prior = from_parts(i128(prior_users) * shares[0][at])
     observed = prior + tally.users.total
     expected = prior + tally.due.total
@@ -140,7 +132,29 @@ fn log_pooled_evidence(shares: [List<Int>], counts: [List<Int>]) -> F64 {
     )
   }
 
-  evidence.total - remainder_growth(F64(prior_users), F64(prior_users) + all_users.total)
+  evidence.total - remainder_growth(F64(prior_users), F64(prior_users) + users.total)
+}
+
+fn add_stage(edit tallies: [Tally], shares: [Int], counts: [Int]) {
+  proved require are_valid_shares(shares) and counts.size == shares.size
+  proved require tallies.size == shares.size and every count in counts { count >= 0 }
+
+  users = users_in(counts)
+  for at, edit tally in tallies {
+    share: Share = shares[at]
+    due = users * share
+    tally.users.add(F64(counts[at]))
+    tally.due.add(from_parts(due))
+    tally.excess.add(from_parts(i128(counts[at]) * total_parts - due))
+  }
+}
+
+fn users_in(counts: [Int]) -> i128 {
+  proved require counts.size <= total_parts and every count in counts { count >= 0 }
+
+  claim 0 <= result <= 1 << 83
+
+  counts.sum(count => i128(count))
 }
 
 fn from_parts(parts: i128) -> F64 { F64(parts) / F64(total_parts) }

@@ -1,6 +1,6 @@
 // How often the alarm fires when it's checked after every user, which is the most that anyone can.
-import ./helpers { is_close, plan_of }
-import ./ratio_alarm { Monitor }
+import ./helpers { is_close, monitor_under, plan_of }
+import ./ratio_alarm { Monitor, Rule }
 
 // Works out the exact chance of an alarm between two arms, by following every order in which the
 // users could arrive. `intended` and `actual` are the first arm's shares.
@@ -100,8 +100,8 @@ fn next_shares(counts: [Int]) -> List<Int> {
 }
 
 // One who undoes does that in place of shrinking the arm, if there's a ramp to undo.
-fn monitor_ramped_by(rows: [List<Int>], rate: F64, undoes: Bool) -> Monitor {
-  var monitor = Monitor.new(plan_of([1_000, 999_000], rate))
+fn monitor_ramped_by(rule: Rule, rows: [List<Int>], rate: F64, undoes: Bool) -> Monitor {
+  var monitor = monitor_under(rule, plan_of([1_000, 999_000], rate))
   for stage, row in rows[..rows.size - 1] {
     if undoes and stage == 1 and row[0] > 0 {
       monitor.undo_ramp()
@@ -114,7 +114,12 @@ fn monitor_ramped_by(rows: [List<Int>], rate: F64, undoes: Bool) -> Monitor {
 }
 
 // Like `chance_of_false_alarm`, over three of that operator's stages.
-fn chance_of_false_alarm_with_ramps(rate: F64, users_in_stage: Int, undoes: Bool = false) -> F64 {
+fn chance_of_false_alarm_with_ramps(
+  rule: Rule,
+  rate: F64,
+  users_in_stage: Int,
+  undoes: Bool = false,
+) -> F64 {
   var quiet = Map<List<List<Int>>, F64>(), alarmed = 0.0
   quiet[[]] = 1.0
   for user in 0..3 * users_in_stage {
@@ -123,7 +128,7 @@ fn chance_of_false_alarm_with_ramps(rate: F64, users_in_stage: Int, undoes: Bool
       for arm in 0..2 {
         var rows = copy before
         if user % users_in_stage == 0 { rows.push([0, 0]) }
-        var monitor = monitor_ramped_by(rows, rate, undoes)
+        var monitor = monitor_ramped_by(rule, rows, rate, undoes)
         rows[monitor.stage()][arm] += 1
         share = F64(monitor.shares_by_stage[monitor.stage()][arm]) / 1e6
         if monitor.check_stages(rows) == :alarmed {
@@ -140,19 +145,33 @@ fn chance_of_false_alarm_with_ramps(rate: F64, users_in_stage: Int, undoes: Bool
   alarmed
 }
 
-// The references are from a separate program, in exact fractions.
+// The references are from a separate program, in exact fractions or to 40 digits.
 test "with ramps that depend on the counts, the chance of a false alarm is still below the rate" {
-  (rate, reference) =
-    each((0.9, 0.0568052997965353), (0.5, 0.000902425653967851), (0.05, 3.94153144085576e-07))
-  chance = chance_of_false_alarm_with_ramps(rate, users_in_stage: 80)
+  (rule, rate, reference): (Rule, F64, F64) = each(
+    (:pooled, 0.9, 0.0523784956586782),
+    (:pooled, 0.5, 0.00544709647733477),
+    (:pooled, 0.05, 1.08765446123405e-5),
+    (:product, 0.9, 0.0568052997965353),
+    (:product, 0.5, 0.000902425653967851),
+    (:product, 0.05, 3.94153144085576e-07),
+  )
+
+  chance = chance_of_false_alarm_with_ramps(rule, rate, users_in_stage: 80)
   expect chance < rate
   expect is_close(chance / reference, 1.0)
 }
 
 test "so it is with an undo that depends on the counts" {
-  (rate, reference) =
-    each((0.9, 0.0573129534778607), (0.5, 0.000768738964558831), (0.05, 4.13295364633344e-07))
-  chance = chance_of_false_alarm_with_ramps(rate, users_in_stage: 80, undoes: true)
+  (rule, rate, reference): (Rule, F64, F64) = each(
+    (:pooled, 0.9, 0.0530752471073532),
+    (:pooled, 0.5, 0.00559490822716117),
+    (:pooled, 0.05, 1.31391105105989e-5),
+    (:product, 0.9, 0.0573129534778607),
+    (:product, 0.5, 0.000768738964558831),
+    (:product, 0.05, 4.13295364633344e-07),
+  )
+
+  chance = chance_of_false_alarm_with_ramps(rule, rate, users_in_stage: 80, undoes: true)
   expect chance < rate
   expect is_close(chance / reference, 1.0)
 }

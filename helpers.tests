@@ -1,5 +1,6 @@
 import random
 import ./plan { Arm, Plan }
+import ./ratio_alarm { Checkpoint, Monitor, Rule, SavedStages }
 
 // Names the arms "0", "1" and so on.
 pub fn arms_of(shares: [Int]) -> List<Arm> {
@@ -7,6 +8,21 @@ pub fn arms_of(shares: [Int]) -> List<Arm> {
 }
 
 pub fn plan_of(shares: [Int], rate: F64 = 0.001) -> Plan { Plan.new("test", arms_of(shares), rate) }
+
+// A monitor with no users yet. Only a checkpoint can give one the product rule.
+pub fn monitor_under(rule: Rule, plan: Plan) -> Monitor {
+  monitor = Monitor.new(plan)
+  if rule == :pooled { return monitor }
+
+  stages = SavedStages { ramps: [], worst_counts: [monitor.counts], counts: [monitor.counts] }
+  Monitor.restore(plan, Checkpoint { ..monitor.checkpoint(), worst_counts: [], counts: [], stages })
+}
+
+// Takes a checkpoint's JSON under the product rule, and returns it as this rule would have saved
+// it.
+pub fn saved_under(rule: Rule, saved: Str) -> Text {
+  saved.replace(`"stages"`, if rule == :pooled { `"pooled_stages"` } else { `"stages"` })
+}
 
 pub const most_arms = 40
 

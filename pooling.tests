@@ -1,7 +1,8 @@
 // Skews that last over many stages.
+import json
 import random
 import ./helpers { draw_shares, plan_of }
-import ./ratio_alarm { Monitor }
+import ./ratio_alarm { Arm, CheckError, Checkpoint, Monitor, Plan }
 
 // Starts with the first of these shares, and ramps to each of the others.
 fn ramped_through(shares: [List<Int>]) -> Monitor {
@@ -42,7 +43,12 @@ test "sliding shares raise no alarm by themselves" {
 test "a slight skew is caught as the shares slide, and a restart keeps the alarm" {
   monitor = after_sliding(extra: 50)
   expect monitor.status() == :alarmed
-  expect Monitor.restore(monitor.plan, monitor.checkpoint()).status() == :alarmed
+  expect (monitor.p_value / 1.30731e-20 - 1.0).abs() < 5e-6
+  expect restored(monitor.plan, json.encode(monitor.checkpoint())).status() == :alarmed
+}
+
+fn restored(plan: Plan, saved: Str) -> Monitor {
+  Monitor.restore(plan, json.decode<Checkpoint>(saved))
 }
 
 type ArmCount = Int where 2 <= it <= 5
@@ -71,4 +77,48 @@ test "an arm that loses 3% of two million users is caught, however they're cut i
   expect monitor.check_stages(skewed) == :alarmed
 
   expect ramped_through(monitor.shares_by_stage).check_stages(sound) == :watching
+}
+
+fn plan_e() -> Plan {
+  Plan.new("e", [Arm { name: "a", share: 500_000 }, Arm { name: "b", share: 500_000 }], 0.001)
+}
+
+const saved_before_pooling = `{"name":"e","arms":[{"name":"a","share":500000},`
+  + `{"name":"b","share":500000}],"false_alarm_rate":0.001,"worst_counts":[],"counts":[],`
+  + `"stages":{"ramps":[[800000,200000]],"worst_counts":[[5000,5000],[8182,1818]],`
+  + `"counts":[[5000,5000],[8182,1818]]}}`
+
+// Pooled, these counts would give 0.0014.
+test "the upgrade doesn't clear an alarm" {
+  monitor = restored(plan_e(), saved_before_pooling)
+  expect monitor.status() == :alarmed and monitor.stage() == 1 and monitor.rule == :product
+  expect (monitor.p_value / 0.000711282 - 1.0).abs() < 5e-6
+  expect json.encode(monitor.checkpoint()) == saved_before_pooling
+}
+
+test "the upgrade doesn't raise an alarm, and nor does a later ramp or restart" {
+  pooled = after_sliding(extra: 50)
+  saved = json.encode(pooled.checkpoint()).replace("pooled_stages", "stages")
+  var monitor = restored(pooled.plan, saved)
+  expect monitor.status() == :watching and monitor.p_value == 1.0
+
+  monitor.ramp([500_000, 500_000])
+  monitor = restored(monitor.plan, json.encode(monitor.checkpoint()))
+  expect monitor.check_stages(monitor.counts_by_stage) == :watching and monitor.p_value == 1.0
+}
+
+// This is how a version from before pooling reads it, since a reader skips fields that it doesn't
+// know.
+test "a pooled checkpoint that has lost its stages is refused" {
+  var monitor = Monitor.new(plan_e())
+  monitor.ramp([800_000, 200_000])
+  if each(false, true) { monitor.undo_ramp() }
+  saved = json.encode(monitor.checkpoint()).replace("pooled_stages", "unknown")
+  expect restored(plan_e(), saved) fails CheckError.wrong_size(_)
+}
+
+test "a checkpoint with stages under both rules is refused" {
+  var checkpoint = json.decode<Checkpoint>(saved_before_pooling)
+  checkpoint.pooled_stages = checkpoint.stages
+  expect Monitor.restore(plan_e(), checkpoint) fails CheckError.wrong_rows(_)
 }

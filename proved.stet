@@ -34,8 +34,8 @@ pub fn run(edit monitor: Monitor, calls: [Call]) -> List<Assignment> {
     every made in result { not made.is_after_override }
   }
 
-  // No count falls, and the plan stays as it was declared.
-  claim monitor.plan == old monitor.plan
+  // No count falls, and the plan and the rule stay as they were.
+  claim monitor.plan == old monitor.plan and monitor.rule == old monitor.rule
   claim every at, count in monitor.counts { count >= (old monitor.counts)[at] }
 
   // Only a ramp or an undo changes the shares or anyone's arm, and no stage is ever rewritten.
@@ -131,6 +131,7 @@ pub fn restart(monitor: Monitor, plan: Plan) -> Monitor {
   // Nothing changes, except that an override is forgotten.
   claim if succeeds {
     result.plan == monitor.plan
+      and result.rule == monitor.rule
       and result.shares_by_stage == monitor.shares_by_stage
       and result.counts_by_stage == monitor.counts_by_stage
       and result.counts == monitor.counts

@@ -1,8 +1,8 @@
 // Experiments whose shares change as they run.
 import json
-import ./helpers { plan_of }
+import ./helpers { monitor_under, plan_of, saved_under }
 import ./ratio_alarm {
-  Arm, Assignment, CheckError, Checkpoint, Halted, Monitor, Plan, RampError, WrongPlan,
+  Arm, Assignment, CheckError, Checkpoint, Halted, Monitor, Plan, RampError, Rule, WrongPlan,
 }
 
 fn has_six_figures(actual: F64, wanted: F64) -> Bool { (actual / wanted - 1.0).abs() < 5e-6 }
@@ -16,15 +16,15 @@ fn checkout_plan(old_share: Int = 990_000) -> Plan {
   Plan.new("checkout", arms, 0.001)
 }
 
-fn ramped_checkout() -> Monitor {
-  var monitor = Monitor.new(checkout_plan())
+fn ramped_checkout(rule: Rule = :pooled) -> Monitor {
+  var monitor = monitor_under(rule, checkout_plan())
   monitor.ramp([500_000, 500_000])
   _ = monitor.check_stages([[104_940, 1_060], [5_040, 4_960]])
   monitor
 }
 
-fn alarmed_checkout() -> Monitor {
-  var monitor = ramped_checkout()
+fn alarmed_checkout(rule: Rule = :pooled) -> Monitor {
+  var monitor = ramped_checkout(rule)
   _ = monitor.check_stages([[104_940, 1_060], [10_400, 9_600]])
   monitor
 }
@@ -120,8 +120,9 @@ test "a ramp to bad shares is refused, and says why" {
 }
 
 test "a skew in a later stage stops both assignment and ramps" {
-  var monitor = alarmed_checkout()
-  expect monitor.status() == :alarmed and has_six_figures(monitor.p_value, 1.14750e-5)
+  (rule, p_value) = each((Rule.pooled, 2.29251e-5), (Rule.product, 1.14750e-5))
+  var monitor = alarmed_checkout(rule)
+  expect monitor.status() == :alarmed and has_six_figures(monitor.p_value, p_value)
   expect monitor.worst_counts == [115_340, 10_660]
   expect monitor.assign("ann") fails Halted {}
   expect monitor.ramp([990_000, 10_000]) fails :alarmed
@@ -138,7 +139,8 @@ test "an overridden monitor may ramp, and its assignments stay tagged" {
 }
 
 test "evidence adds up over stages that wouldn't raise the alarm alone" {
-  var monitor = Monitor.new(plan_of([500_000, 500_000]))
+  (rule, p_value) = each((Rule.pooled, 0.000193419), (Rule.product, 0.000195048))
+  var monitor = monitor_under(rule, plan_of([500_000, 500_000]))
   expect monitor.check([5_170, 4_830]) == :watching
   before = monitor.p_value
   expect has_six_figures(before, 0.0173063)
@@ -146,7 +148,7 @@ test "evidence adds up over stages that wouldn't raise the alarm alone" {
   monitor.ramp([800_000, 200_000])
   expect monitor.p_value == before
   expect monitor.check_stages([[5_170, 4_830], [8_140, 1_860]]) == :alarmed
-  expect has_six_figures(monitor.p_value, 0.000195048)
+  expect has_six_figures(monitor.p_value, p_value)
 
   var alone = Monitor.new(plan_of([800_000, 200_000]))
   expect alone.check([8_140, 1_860]) == :watching
@@ -154,14 +156,15 @@ test "evidence adds up over stages that wouldn't raise the alarm alone" {
 
 test "the p-value is right when neither stage's factor fits a float" {
   shares = List.filled(1_000, 1_000)
-  var monitor = Monitor.new(plan_of(shares))
+  (rule, p_value) = each((Rule.pooled, 1.25147e-21), (Rule.product, 6.25734e-22))
+  var monitor = monitor_under(rule, plan_of(shares))
   monitor.ramp(shares)
 
   var rows = [List.filled(1_000, 1_000_000), List.filled(1_000, 0)]
   rows[1][0] = 1_220
   expect monitor.check_stages(rows) == :watching and monitor.p_value == 1.0
   rows[1][0] = 1_240
-  expect monitor.check_stages(rows) == :alarmed and has_six_figures(monitor.p_value, 6.25734e-22)
+  expect monitor.check_stages(rows) == :alarmed and has_six_figures(monitor.p_value, p_value)
 }
 
 const saved_in_stage_2 = `{"name":"checkout","arms":[{"name":"old","share":990000},`
@@ -171,12 +174,14 @@ const saved_in_stage_2 = `{"name":"checkout","arms":[{"name":"old","share":99000
   + `"counts":[[104940,1060],[10400,9600],[0,0]]}}`
 
 test "a restart keeps the stages, the alarm and each user's arm, but not the override" {
-  var monitor = alarmed_checkout()
+  rule = each(Rule.all)
+  saved = saved_under(rule, saved_in_stage_2)
+  var monitor = alarmed_checkout(rule)
   monitor.override_alarm("a crawler")
   monitor.ramp([990_000, 10_000])
-  expect json.encode(monitor.checkpoint()) == saved_in_stage_2
+  expect json.encode(monitor.checkpoint()) == saved
 
-  checkpoint = json.decode<Checkpoint>(saved_in_stage_2)
+  checkpoint = json.decode<Checkpoint>(saved)
   var restored = Monitor.restore(checkout_plan(), checkpoint)
   expect restored.status() == :alarmed and restored.stage() == 2
   expect restored.p_value == monitor.p_value
@@ -189,7 +194,7 @@ test "a restart keeps the stages, the alarm and each user's arm, but not the ove
   expect Monitor.restore(checkout_plan(500_000), checkpoint) fails WrongPlan.other_arms
 }
 
-test "a checkpoint from before there were stages is read as stage 0" {
+test "a checkpoint from before there were stages is read as stage 0, and goes on pooled" {
   saved = `{"name":"e","arms":[{"name":"a","share":500000},{"name":"b","share":500000}],`
     + `"false_alarm_rate":0.001,"worst_counts":[5170,4830],"counts":[5170,4830]}`
   arms = [Arm { name: "a", share: 500_000 }, Arm { name: "b", share: 500_000 }]
@@ -198,7 +203,7 @@ test "a checkpoint from before there were stages is read as stage 0" {
 
   monitor.ramp([800_000, 200_000])
   expect monitor.check_stages([[5_170, 4_830], [8_140, 1_860]]) == :alarmed
-  expect has_six_figures(monitor.p_value, 0.000195048)
+  expect has_six_figures(monitor.p_value, 0.000193419)
 }
 
 test "a checkpoint with shares or counts that would have been refused is refused" {
@@ -220,7 +225,8 @@ test "a checkpoint with shares or counts that would have been refused is refused
     (`_counts":[],`, `_counts":[1,1],`, "expected a row of counts for each of 3 stages, but got 4"),
   )
 
-  checkpoint = json.decode<Checkpoint>(saved_in_stage_2.replace(good, bad))
+  saved = saved_under(each(Rule.all), saved_in_stage_2)
+  checkpoint = json.decode<Checkpoint>(saved.replace(good, bad))
   expect Monitor.restore(checkout_plan(), checkpoint) fails error and "{error}" == reason
 }
 

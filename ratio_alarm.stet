@@ -19,6 +19,7 @@ pub type Change = history.Change
 pub type CheckError = counts.CheckError
 pub type Plan = plan.Plan
 pub type PlanError = plan.PlanError
+pub type Rule = evidence.Rule
 pub type Shrinkage = counts.Shrinkage
 pub type WrongRows = counts.WrongRows
 pub type WrongSize = counts.WrongSize
@@ -33,6 +34,8 @@ pub type Status =
 pub unique type Monitor {
   // The plan that the experiment started with.
   pub readonly plan: Plan,
+  // How its stages' evidence is combined. A change in mid-run could raise an alarm or clear one.
+  pub readonly rule: Rule,
   // Each stage's shares. The first row is the plan's, and the last is in use now.
   pub readonly shares_by_stage: List<List<Int>>,
   // The counts of the last check that was accepted, and each arm's total of them.
@@ -60,11 +63,12 @@ pub unique type Monitor {
   claim @counts.size == @plan.arms.size and are_totals(@counts, @counts_by_stage)
   claim @worst_counts.size == @counts.size and are_totals(@worst_counts, @worst_counts_by_stage)
   claim 0.0 <= @p_value <= 1.0
-  claim @p_value == evidence.p_value_of(:product, @shares_by_stage, @worst_counts_by_stage)
-  claim @p_value <= evidence.p_value_of(:product, @shares_by_stage, @counts_by_stage)
+  claim @p_value == evidence.p_value_of(@rule, @shares_by_stage, @worst_counts_by_stage)
+  claim @p_value <= evidence.p_value_of(@rule, @shares_by_stage, @counts_by_stage)
   claim if @p_value == 1.0 { are_zero(@worst_counts_by_stage) }
   claim if @override_reason is not none { @p_value < @plan.false_alarm_rate }
   claim every method { @p_value <= old @p_value and identical(@plan, old @plan) }
+  claim every method { @rule == old @rule }
   claim every method {
     every at, count in @counts { count >= (old @counts)[at] }
   }
@@ -82,13 +86,14 @@ pub fn Monitor.new(take plan: Plan) -> Monitor {
   claim identical(result.plan, old plan) and result.counts.all(count => count == 0)
   claim result.changes().is_empty() and result.standing().size == 1
   claim result.stage() == 0 and are_zero(result.counts_by_stage)
-  claim result.p_value == 1.0 and result.status() == :watching
+  claim result.p_value == 1.0 and result.status() == :watching and result.rule == :pooled
 
   shares = shares_in(plan)
   history = History.new(shares)
   zeros = List.filled(shares.size, 0)
   Monitor {
     plan,
+    rule: :pooled,
     shares_by_stage: [shares],
     counts_by_stage: [zeros],
     counts: zeros,
@@ -122,7 +127,7 @@ pub fn Monitor.check(edit self, counts: [Int]) -> Status fails CheckError {
   claim if fails { identical(self, old self) }
   claim if succeeds { @counts == counts and result == @status() }
   claim if succeeds {
-    @p_value == min(old @p_value, evidence.p_value_of(:product, @shares_by_stage, [counts]))
+    @p_value == min(old @p_value, evidence.p_value_of(@rule, @shares_by_stage, [counts]))
   }
 
   claim @worst_counts == if @p_value < old @p_value { counts } else { old @worst_counts }
@@ -138,14 +143,14 @@ pub fn Monitor.check_stages(edit self, rows: [List<Int>]) -> Status fails CheckE
   claim if fails { identical(self, old self) }
   claim if succeeds { @counts_by_stage == rows and result == @status() }
   claim if succeeds {
-    @p_value == min(old @p_value, evidence.p_value_of(:product, @shares_by_stage, rows))
+    @p_value == min(old @p_value, evidence.p_value_of(@rule, @shares_by_stage, rows))
   }
 
   claim @worst_counts_by_stage
     == if @p_value < old @p_value { rows } else { old @worst_counts_by_stage }
 
   totals = accepted_totals(@plan, @counts_by_stage, rows)
-  p_value = evidence.p_value_of(:product, @shares_by_stage, rows)
+  p_value = evidence.p_value_of(@rule, @shares_by_stage, rows)
   if p_value < @p_value {
     @p_value = p_value
     @worst_counts_by_stage = rows
@@ -280,11 +285,13 @@ pub data Checkpoint {
   name: Text,
   arms: List<Arm>,
   false_alarm_rate: F64,
-  // After a ramp these are empty, and `stages` has the counts. So a version of this package that
-  // knows nothing of stages refuses the checkpoint, and doesn't forget an alarm that they raised.
+  // After a ramp these are empty, and one of the fields below has the counts. So a version of this
+  // package that doesn't know that field refuses the checkpoint, and doesn't misjudge them.
   worst_counts: List<Int>,
   counts: List<Int>,
+  // The stages of an experiment under the product rule, or else under the pooled rule.
   stages: SavedStages? = none,
+  pooled_stages: SavedStages? = none,
 }
 
 // The shares that each ramp gave, and a row of each kind of count for every stage, from stage 0.
@@ -300,20 +307,21 @@ pub data SavedStages {
 pub Checkpoint is Json
 
 pub fn Monitor.checkpoint(self) -> Checkpoint {
-  claim result.is_for(@plan) and result.is_valid_for(@plan)
+  claim result.is_for(@plan) and result.is_valid_for(@plan) and result.rule() == @rule
   claim result.all_stages().listed() == @changes()
   claim stages_after(shares_in(@plan), result.all_stages().listed()) == @shares_by_stage
   claim result.all_stages().counts == @counts_by_stage
     and result.all_stages().worst_counts == @worst_counts_by_stage
 
-  is_ramped = @stage() > 0
+  has_stages = @stage() > 0 or @rule == :product
   Checkpoint {
     name: @plan.name,
     arms: copy @plan.arms,
     false_alarm_rate: @plan.false_alarm_rate,
-    worst_counts: if is_ramped { [] } else { copy @worst_counts },
-    counts: if is_ramped { [] } else { copy @counts },
-    stages: if is_ramped { @saved_stages() } else { none },
+    worst_counts: if has_stages { [] } else { copy @worst_counts },
+    counts: if has_stages { [] } else { copy @counts },
+    stages: if @rule == :product { @saved_stages() } else { none },
+    pooled_stages: if has_stages and @rule == :pooled { @saved_stages() } else { none },
   }
 }
 
@@ -340,21 +348,30 @@ spec fn SavedStages.listed(self) -> [Change] {
   @ramps.map(shares => Change.ramp(shares)) + (@changes else [])
 }
 
+// The rules agree until the first ramp, so an older checkpoint with no stages can go on as pooled.
+fn Checkpoint.rule(self) -> Rule {
+  if @stages is none { :pooled } else { :product }
+}
+
 fn Checkpoint.all_stages(self) -> SavedStages {
   claim if @stages is some(stages) { result == stages }
-  claim if @stages is none {
+  claim if @stages is none and @pooled_stages is some(stages) { result == stages }
+  claim if @stages is none and @pooled_stages is none {
     result.ramps.is_empty()
       and result.changes is none
       and result.worst_counts == [@worst_counts]
       and result.counts == [@counts]
   }
 
-  @stages else SavedStages { ramps: [], worst_counts: [@worst_counts], counts: [@counts] }
+  @stages
+    else @pooled_stages
+    else SavedStages { ramps: [], worst_counts: [@worst_counts], counts: [@counts] }
 }
 
-// Whether it has counts both in its stages and beside them.
+// Whether it has counts in more than one of the three places.
 fn Checkpoint.has_extra_row(self) -> Bool {
-  @stages is not none and not (@worst_counts.is_empty() and @counts.is_empty())
+  has_own = not (@worst_counts.is_empty() and @counts.is_empty())
+  Int(has_own) + Int(@stages is not none) + Int(@pooled_stages is not none) > 1
 }
 
 // How a plan differs from the one that a checkpoint was saved under.
@@ -379,6 +396,7 @@ pub fn Monitor.restore(take plan: Plan, checkpoint: Checkpoint) -> Monitor
   claim succeeds == (checkpoint.is_for(old plan) and checkpoint.is_valid_for(old plan))
   claim if succeeds {
     identical(result.plan, old plan)
+      and result.rule == checkpoint.rule()
       and result.changes() == saved.listed()
       and result.shares_by_stage == stages_after(shares_in(old plan), saved.listed())
       and result.counts_by_stage == saved.counts
@@ -387,14 +405,14 @@ pub fn Monitor.restore(take plan: Plan, checkpoint: Checkpoint) -> Monitor
 
   claim if succeeds {
     result.p_value == min(
-      evidence.p_value_of(:product, result.shares_by_stage, saved.worst_counts),
-      evidence.p_value_of(:product, result.shares_by_stage, saved.counts),
+      evidence.p_value_of(result.rule, result.shares_by_stage, saved.worst_counts),
+      evidence.p_value_of(result.rule, result.shares_by_stage, saved.counts),
     )
   }
 
   claim if succeeds
       and result.p_value
-        == evidence.p_value_of(:product, result.shares_by_stage, saved.worst_counts) {
+        == evidence.p_value_of(result.rule, result.shares_by_stage, saved.worst_counts) {
     if result.p_value < 1.0 or are_zero(saved.worst_counts) {
       result.worst_counts_by_stage == saved.worst_counts
     }
@@ -422,8 +440,10 @@ pub fn Monitor.restore(take plan: Plan, checkpoint: Checkpoint) -> Monitor
     }
   }
 
-  // The ramps and undos come first, since an alarm would refuse them.
   var monitor = Monitor.new(plan)
+  monitor.rule = checkpoint.rule()
+
+  // The ramps and undos come first, since an alarm would refuse them.
   for done, change in changes {
     invariant monitor.changes() == changes[..done]
 
@@ -444,7 +464,8 @@ spec fn Checkpoint.is_for(self, plan: Plan) -> Bool {
 
 spec fn Checkpoint.is_valid_for(self, plan: Plan) -> Bool {
   saved = @all_stages()
-  (@stages is none or @worst_counts.size + @counts.size == 0)
+  (@stages is none or @pooled_stages is none)
+    and ((@stages is none and @pooled_stages is none) or @worst_counts.size + @counts.size == 0)
     and are_allowed(shares_in(plan), saved.listed())
     and saved.worst_counts.size == saved.listed().size + 1
     and are_counts(saved.worst_counts, plan.arms.size)

@@ -1,8 +1,10 @@
 // Whole runs of a Monitor, by one caller and by several at once.
 import cores
 import json
-import ./helpers { arms_of, plan_of }
-import ./ratio_alarm { Assignment, Bucket, CheckError, Checkpoint, Halted, Monitor, Plan, Status }
+import ./helpers { arms_of, monitor_under, plan_of }
+import ./ratio_alarm {
+  Assignment, Bucket, CheckError, Checkpoint, Halted, Monitor, Plan, Rule, Status,
+}
 
 // Each arm's count moves by one of these, so a few checks can shrink it or raise the alarm.
 type Move = Int where -3 <= it <= 150
@@ -75,6 +77,27 @@ fn ModelStage.log_factor(self) -> F64 {
     - b * (1.0 - share).ln()
 }
 
+// README.md's formula, for a plan of 30 to 70.
+fn log_pooled_factor(stages: [ModelStage]) -> F64 {
+  a = 300.0 + F64(stages.sum(stage => stage.counts[0]))
+  b = 700.0 + F64(stages.sum(stage => stage.counts[1]))
+  due = F64(stages.sum(stage => stage.counts.sum() * stage.tenths)) / 10.0
+  share = (300.0 + due) / (a + b)
+  log_beta(a, b)
+    - a * share.ln()
+    - b * (1.0 - share).ln()
+    - (log_beta(300.0, 700.0) - 300.0 * 0.3.ln() - 700.0 * 0.7.ln())
+}
+
+fn model_p_value(rule: Rule, stages: [ModelStage]) -> F64 {
+  var log_product = 0.0
+  for stage in stages { log_product += stage.log_factor() }
+  match rule {
+    :pooled => 2.0 / (log_product.exp() + log_pooled_factor(stages).exp())
+    :product => (-log_product).exp()
+  }
+}
+
 // With two arms, a ramp hands the other arm the highest tenth of the buckets, one tenth at a time.
 fn ramp_tenths(edit arms: List<Int>, tenths: Int) {
   while arms.count(arm => arm == 0) != tenths {
@@ -83,9 +106,12 @@ fn ramp_tenths(edit arms: List<Int>, tenths: Int) {
   }
 }
 
-test "a Monitor that ramps and undoes agrees with a plain model" (steps: List<StagedStep>) {
+test "a Monitor that ramps and undoes agrees with a plain model" (
+  rule: Rule,
+  steps: List<StagedStep>,
+) {
   plan = plan_of([300_000, 700_000], 0.01)
-  var monitor = Monitor.new(plan), p_value = 1.0, status = Status.watching
+  var monitor = monitor_under(rule, plan), p_value = 1.0, status = Status.watching
   var stages: List<ModelStage> = [ModelStage { tenths: 3 }]
   var arms: List<Int> = [0, 0, 0, 1, 1, 1, 1, 1, 1, 1]
   var before_ramps = List<List<Int>>()
@@ -100,9 +126,7 @@ test "a Monitor that ramps and undoes agrees with a plain model" (steps: List<St
           expect monitor.check_stages(rows) fails :count_shrank(_) | :count_shrank_in_stage(_, _)
         } else {
           stages = grown
-          var evidence = 0.0
-          for stage in stages { evidence += stage.log_factor() }
-          p_value = min(p_value, (-evidence).exp())
+          p_value = min(p_value, model_p_value(rule, stages))
           if status == :watching and p_value < 0.01 { status = :alarmed }
 
           // The model's rounding may differ, so it can't tell a new lowest p-value from a tie.

@@ -1,7 +1,7 @@
 // Experiments whose ramps are undone.
 import json
-import ./helpers { plan_of }
-import ./ratio_alarm { Arm, CheckError, Checkpoint, Halted, Monitor, Plan, UndoError }
+import ./helpers { monitor_under, plan_of, saved_under }
+import ./ratio_alarm { Arm, CheckError, Checkpoint, Halted, Monitor, Plan, Rule, UndoError }
 
 fn checkout() -> Monitor {
   arms = [Arm { name: "old", share: 900_000 }, Arm { name: "new", share: 100_000 }]
@@ -163,13 +163,15 @@ fn restore_checkout(saved: Str) -> Monitor {
 }
 
 test "a restart keeps an alarm that an undone stage raised" {
-  var monitor = checkout()
+  rule = each(Rule.all)
+  saved = saved_under(rule, saved_after_undo)
+  var monitor = monitor_under(rule, checkout().plan)
   monitor.ramp([500_000, 500_000])
   monitor.undo_ramp()
   expect monitor.check_stages([[0, 0], [5_300, 4_700], [0, 0]]) == :alarmed
-  expect json.encode(monitor.checkpoint()) == saved_after_undo
+  expect json.encode(monitor.checkpoint()) == saved
 
-  var restored = restore_checkout(saved_after_undo)
+  var restored = restore_checkout(saved)
   expect restored.status() == :alarmed and restored.p_value == monitor.p_value
   restored.override_alarm("a crawler")
   expect oz_and_gus(restored) == ("new", "old")
@@ -201,7 +203,8 @@ test "a checkpoint with a ramp or an undo that would have been refused is refuse
     (`"counts":[],`, `"counts":[1,1],`, "expected a row of counts for each of 3 stages, but got 4"),
   )
 
-  expect restore_checkout(saved_after_undo.replace(good, bad)) fails error and "{error}" == reason
+  saved = saved_under(each(Rule.all), saved_after_undo)
+  expect restore_checkout(saved.replace(good, bad)) fails error and "{error}" == reason
 }
 
 // This is how a version from before undos reads it, since a reader skips fields that it doesn't

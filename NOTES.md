@@ -10,20 +10,21 @@
 5. Every assignment made after an override says so, and no other does.
 6. If my limits forbid the override, a program that uses it doesn't build.
 7. In every stage, every arm's share is positive, the shares add up to exactly 1,000,000 parts, and each arm is given exactly its share.
-8. A restart from my latest checkpoint neither clears an alarm nor raises one, gives every user the same arm, and leaves the same ramps to undo. A checkpoint is refused under any plan but the one that its experiment started with.
+8. A restart from my latest checkpoint, even over an upgrade, neither clears an alarm nor raises one, gives every user the same arm, and leaves the same ramps to undo. A checkpoint is refused under any plan but the one that its experiment started with.
 9. Only a ramp or an undo changes shares. Either moves a user only from an arm whose share fell to an arm whose share rose.
 10. After an undo, every user has exactly the arm that they had just before the ramp that it undid.
 11. A refused undo changes nothing.
 12. A program or a package that imports this one can be released, whichever calls it uses.
 13. If I share and save a monitor as README.md shows, a restart loses no check, ramp or undo whose caller has been answered.
+14. An older version of the package refuses any checkpoint that it would judge differently.
 
 ## Other rules
 - A user's bucket is the XXH64 of their id, seeded with the XXH64 of the plan's name, modulo 1,000,000. In stage 0, arms take consecutive buckets in the plan's order. Changing either would move users in running experiments.
 - A restart or an undo works out each arm's buckets again from the ramps, so changing which buckets a ramp moves would move users too.
 - A refused ramp gives the first reason that applies: the number of shares, a share that isn't positive, their total, and then the alarm.
 - A rejected check names the stage at fault only once there has been a ramp. It then fails with `:count_shrank_in_stage` or `:wrong_size_in_stage`, in place of `:count_shrank` or `:wrong_size`.
-- After a ramp, a checkpoint's own `counts` and `worst_counts` are empty, and its `stages` has them. One that has both is refused.
-- After an undo, the `ramps` in a checkpoint's `stages` is empty, and `changes` has the ramps and undos in order. If it has both, the `ramps` come first. `restore` fails with `UndoError` on an undo that had no ramp to undo.
+- After a ramp, a checkpoint's own `counts` and `worst_counts` are empty. They're in its `pooled_stages`, or under the product rule in its `stages`. One that has more than one of the three is refused.
+- After an undo, the `ramps` in a checkpoint's stages is empty, and `changes` has the ramps and undos in order. If it has both, the `ramps` come first. `restore` fails with `UndoError` on an undo that had no ramp to undo.
 - A bucket outside 0 to 999,999 panics in the caller of `assign_bucket`. `Bucket.of(n)` tests one first.
 - Counts start at zero, so a negative count is rejected as one that shrank.
 - A second override fails, and the first one's reason is kept in `override_reason`. Any text will do as a reason.

@@ -33,6 +33,7 @@ demo/main.stet follows an experiment from a logging bug to the alarm and an over
 | `monitor.check_stages(rows)` | Like `check`, with a row of counts for every stage so far. It also fails if a row is missing or extra, or if an arm's total is above 2^63 - 1. |
 | `monitor.p_value` | The lowest p-value so far. The alarm fires when it's below the rate. |
 | `monitor.counts`, `monitor.worst_counts` | The latest counts, and those that gave that p-value, as each arm's totals over the stages. |
+| `monitor.rule` | `:pooled`, or `:product` for an experiment that had ramped [before there was pooling](#older-checkpoints). |
 | `monitor.stage()` | The current stage, which starts at 0. |
 | `monitor.shares_by_stage`, `counts_by_stage`, `worst_counts_by_stage` | A row for each stage. The worst counts are zero for stages that were opened since that check. |
 | `monitor.assign(user)` | Returns the user's `arm`, its `position`, the `stage` and the tag `is_after_override`. It fails with `Halted` after the alarm. |
@@ -65,11 +66,7 @@ An arm whose share falls by n gives up its n highest buckets. Those go, lowest f
 
 **Give every server the same ramps and undos, in the same order.** A user's arm depends on all of the ramps that haven't been undone, and not just the last. Repeating a ramp opens another stage, so look at `monitor.stage()` before you retry one.
 
-**Each sound stage makes a later fault somewhat slower to catch.** The stages' Bayes factors are multiplied, and a sound stage's is usually below 1, so the fault has to make up for it. With two arms, 10,000 evenly split users leave a factor of about 0.3. More arms or more users leave a smaller one.
-
-**Many short stages can hide a slight fault altogether,** since a skewed stage with few users has a factor below 1 too. An even split that's really 50.5 to 49.5 gives a p-value of 0.0007 with 200,000 users in one stage, 0.6 if they're in five stages, and 1 if they're in twenty. So ramp and undo no more often than you need to.
-
-A checkpoint from before there were ramps is read as stage 0. One that's saved after a ramp is refused by older versions of this package.
+**A lasting skew adds up over the stages,** whether their shares repeat or differ. [The test](#the-test) has the rule, and what's still slow to catch.
 
 ## Undoing a ramp
 ```stet
@@ -92,7 +89,7 @@ Undoing again goes one ramp further back, as far as the plan's own shares, and n
 
 **An undo opens a stage, as a ramp does,** so later checks need one more row. It takes back no evidence: keep sending the undone stage's row, with its users counted where they were first assigned. An alarmed monitor can't undo until it's overridden.
 
-A restart leaves the same ramps to undo, including those in a checkpoint from before there were undos. A checkpoint that's saved after an undo is refused by older versions of this package.
+A restart leaves the same ramps to undo, including those in a checkpoint from before there were undos.
 
 ## Overriding the alarm
 An operator who has found a harmless cause can call `monitor.override_alarm("a crawler reloaded the old page")`. Assignment then resumes for the rest of that monitor's life, and each one has `is_after_override` set. Log that with the arm. An overridden monitor may ramp and undo.
@@ -171,11 +168,44 @@ The override can't be listed in the port. If you want it, make the port from a t
 ## The test
 It's Lindon and Malek's sequential multinomial test, with a Dirichlet prior that's centered on your shares and weighs as much as 1,000 users. At a rate of 0.001, an even split that's really 60 to 40 is typically caught within 900 users, and one that's 50.5 to 49.5 within 200,000. Those figures are for one stage, with a fault that's there from the start. A check of two arms takes about 0.2 µs.
 
+### The rule
+Take some stages, with N users in all, and write shares as fractions of 1. For arm i, let n be its users, let e be the users that it was due, which is the sum of each stage's users times its share there, and let a be 1,000 times its share in the first of them. Their *factor* is:
+```
+Γ(1000) / Γ(1000 + N)  ×  the product over the arms of
+
+    Γ(a + n) / Γ(a)  ×  (a / 1000)^a  /  ((a + e) / (1000 + N))^(a + n)
+```
+For one stage, that's Lindon and Malek's Bayes factor. The *product* multiplies each stage's own factor, and the *pooled* factor is that of all the stages together. **A check's p-value is 2 / (product + pooled),** or 1 if that's less. Until the first ramp the two are equal, so it's 1 over the Bayes factor. It's never more than twice what the product alone gives.
+
+### Why the false-alarm rate holds
+Both numbers start at 1. If the split is sound, the next user leaves the product's expected value as it was, and never raises the pooled factor's. That only needs a stage's shares to be fixed before its first user, so you may choose them after looking at the counts. The same then goes for the mean of the two, and by Ville's inequality, the chance that it ever passes 1 / rate is below the rate.
+
+Here's why for the pooled factor. Draw true shares from the prior, and let w be each arm's true share over its first one. Let m be each arm's (a + e) / (1000 + N), and let C be 1000 + N. The pooled factor is the prior's mean of (the product of each arm's w^n) / (m·w)^C. A user who is assigned by shares s multiplies that, on average, by (s·w) (m·w)^C / (m'·w)^(C + 1), where m' is (C m + s) / (C + 1). That's at most 1, since a geometric mean is never above the arithmetic one.
+
+### What's still slow to catch
+These are the users that it typically takes, with two arms at a rate of 0.001. The skew is 2% more users for one arm, relative to the other, which turns an even split into 50.5 to 49.5.
+
+| Shares | In one stage | Over 100 stages |
+|-|-:|-:|
+| Even | 192,000 | 207,000 |
+| Sliding from 60/40 to 40/60 | | 213,000 |
+| 90/10, swapped at each ramp | 570,000 | 1,800,000 |
+| 99/1, swapped at each ramp | 5,800,000 | 190,000,000 |
+
+- **Shares that swing widely** slow the pooled factor, as the last two rows show.
+- **A fault that starts late** is diluted by the sound users before it. After a million of those, that skew in an even split takes 600,000 more. An arm that gets nobody is caught after 126 users at the start, and after 4,600 if a million sound ones came first in its stage.
+- **A skew that changes direction** cancels out of the pooled factor. Each short stage's own factor is below 1, so a slight skew that flips at every ramp may never be caught.
+
+### Older checkpoints
+An older version's checkpoint is restored with the p-value and status that it had. If it was saved before the first ramp, its experiment goes on under the rule above. Otherwise its `rule` is `:product` for good: the p-value is 1 over the product, and **many short stages can hide a slight skew altogether.** Only a new experiment changes that.
+
+Older versions refuse a checkpoint that's saved after a ramp under `:pooled`. They also refuse any that has a ramp or an undo if they can't make one.
+
 ## What's proved
 **Checks**
 - The p-value never rises, and an alarm never clears. After an accepted check, the p-value is the lower of what it was and what those counts give.
 - A check is accepted exactly when it has a count for each arm in each stage, none has shrunk, and no arm's total is above 2^63 - 1. A rejected check changes nothing.
-- No call lowers a monitor's count in any stage. `counts` and `worst_counts` are the totals over the stages.
+- No call changes a monitor's rule, or lowers its count in any stage. `counts` and `worst_counts` are the totals over the stages.
 
 **Assignment and the override**
 - Assignment is refused exactly when the p-value is below the rate and there's been no override.
@@ -194,7 +224,7 @@ It's Lindon and Malek's sequential multinomial test, with a Dirichlet prior that
 
 **Restarts**
 - A checkpoint that's written as JSON and read back can be restored under the plan that its experiment started with, and under no other.
-- A restart keeps the stages, counts, worst counts, p-value, ramps to undo and every user's arm. It neither clears an alarm nor raises one.
+- A restart keeps the rule, stages, counts, worst counts, p-value, ramps to undo and every user's arm. It neither clears an alarm nor raises one.
 - A restart forgets an override, so an overridden monitor comes back `:alarmed`.
 - A checkpoint is refused if it holds shares or counts that would have been refused, or an undo that had no ramp to undo.
 
@@ -206,10 +236,11 @@ It's also proved that no index or integer in the package is ever out of range. P
 - They follow one monitor, and take each restart to use its latest checkpoint, unedited. Storing that is your job. An alarm that wasn't saved before a crash is lost unless a later check raises it again, so check the current counts before a restored monitor assigns anyone.
 
 ## What's only tested or checked
-- **The false-alarm rate** rests on a published theorem, and that the code computes its statistic and p-value is only tested. The tests:
+- **The false-alarm rate** rests on a published theorem and the argument above, and that the code computes its statistic and p-value is only tested. The tests:
   - compare them with an 80-digit reference, at counts up to 2^63 - 1 and with up to a million arms or 20,000 stages
-  - compare them with a model that takes one user at a time, and try the martingale property that the theorem needs, on generated plans of up to 40 arms. They try that property across generated stages too
-  - work out the exact chance of an alarm, over 2,000 checks of two arms, shorter runs of three and seven, and runs whose ramps and undos depend on the counts.
+  - compare them with a model that takes one user at a time, and try the martingale property that the theorem needs, on generated plans of up to 40 arms. Across generated stages, they try it of the product, and that the pooled factor's mean never rises
+  - work out the exact chance of an alarm, over 2,000 checks of two arms, shorter runs of three and seven, and runs whose ramps and undos depend on the counts, under both rules.
+- It's tested that a lasting loss is caught over up to 1,000 generated stages, that pooling at most doubles a p-value, and that it changes none in stage 0. So is which rule an older checkpoint gets, and that a reader which doesn't know of pooling refuses a pooled one.
 - That a ramp frees the highest buckets and hands them out lowest first is tested against a plain model. test/many_ramps.stet times 1,000 ramps, a restart and 1,000 undos.
 - That the statistic is a number is checked on every call, which would otherwise panic. The proofs assume that it is, and a program that says `must not panic` can't be released with a call of `check` or `check_stages`.
 - **The ban** is the compiler's to enforce. test/hosts.sh shows that it stops a build, whether the override is called directly or through a server's own wrapper and port, that the `only` line stops another module from making or restoring a monitor, and that the other ways around it which we could think of don't build. No proof would catch a new function in this package that set the override or made an assignment itself, so the script also fails whenever a public function is added.

@@ -74,7 +74,7 @@ pub unique type Monitor {
   }
   claim every method { are_kept(old @counts_by_stage, @counts_by_stage) }
   claim every method except [override_alarm] { @override_reason == old @override_reason }
-  claim every method except [ramp, undo_ramp] {
+  claim every method except [ramp, ramp_from, undo_ramp, undo_ramp_from] {
     @shares_by_stage == old @shares_by_stage and identical(@history, old @history)
   }
 
@@ -276,6 +276,56 @@ pub fn Monitor.undo_ramp(edit self) fails UndoError {
   @shares_by_stage.push(@history.split.shares)
   @counts_by_stage.push(zeros)
   @worst_counts_by_stage.push(zeros)
+}
+
+// A ramp or an undo named a stage other than this one.
+pub data WrongStage { current: Size }
+
+WrongStage is Shown {
+  fn text(self) -> Text {
+    "the experiment is in stage {@current}, and not the one that was named"
+  }
+}
+
+// Like `ramp`, for a sender who saw this stage. If it's sent twice, only one is accepted.
+pub fn Monitor.ramp_from(edit self, stage: Int, shares: [Int]) fails WrongStage | RampError {
+  spec is_current = stage == (old self).stage()
+
+  claim if not is_current { fails WrongStage(wrong) and wrong.current == @stage() }
+  claim succeeds == (is_current and fit_plan(shares, @plan) and (old self).status() != :alarmed)
+  claim if fails { identical(self, old self) } else { @is_opened_by(:ramp(shares), old self) }
+
+  @ramp(shares)
+}
+
+// Like `undo_ramp`, for a sender who saw this stage. If it's sent twice, only one is accepted.
+pub fn Monitor.undo_ramp_from(edit self, stage: Int) fails WrongStage | UndoError {
+  spec is_current = stage == (old self).stage()
+
+  claim if not is_current { fails WrongStage(wrong) and wrong.current == @stage() }
+  claim succeeds
+    == (is_current and (old self).standing().size > 1 and (old self).status() != :alarmed)
+
+  claim if fails { identical(self, old self) } else { @is_opened_by(:undo, old self) }
+
+  @undo_ramp()
+}
+
+// This change opened one more stage, kept the evidence, and moved no user needlessly.
+spec fn Monitor.is_opened_by(self, change: Change, before: Monitor) -> Bool {
+  @changes() == before.changes() + [change]
+    and @stage() == before.stage() + 1
+    and before.shares_by_stage.is_prefix_of(@shares_by_stage)
+    and @p_value == before.p_value
+    and @status() == before.status()
+    and every bucket: Bucket {
+      buckets.may_move(
+        before.arm_at(bucket),
+        @arm_at(bucket),
+        @shares_by_stage[before.stage()],
+        @shares_by_stage[@stage()],
+      )
+    }
 }
 
 // What a Monitor needs in order to carry on after a restart. It leaves out the override on purpose,

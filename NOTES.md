@@ -1,6 +1,6 @@
 # Notes
 ## Open questions
-- **Should an undo open a stage?** The ticket doesn't say. Here it does, as a ramp would, so the next check needs one more row. Dropping the undone stage would lose its evidence and its late logs, against rules 1 to 3. The alternative is to keep its row, and count new users in the row of the stage before that ramp.
+None.
 
 ## Rules that must always hold
 1. The p-value that I'm shown never rises from one check to the next. No ramp, undo or restart raises it, or clears an alarm.
@@ -13,7 +13,7 @@
 8. A restart from my latest checkpoint, even over an upgrade, neither clears an alarm nor raises one, gives every user the same arm, and leaves the same ramps to undo. A checkpoint is refused under any plan but the one that its experiment started with.
 9. Only a ramp or an undo changes shares. Either moves a user only from an arm whose share fell to an arm whose share rose.
 10. After an undo, every user has exactly the arm that they had just before the ramp that it undid.
-11. A refused undo changes nothing.
+11. A refused ramp or undo changes nothing. One that names a stage other than the current one is refused.
 12. A program or a package that imports this one can be released, whichever calls it uses.
 13. If I share and save a monitor as README.md shows, a restart loses no check, ramp or undo whose caller has been answered.
 14. An older version of the package refuses any checkpoint that it would judge differently.
@@ -21,7 +21,7 @@
 ## Other rules
 - A user's bucket is the XXH64 of their id, seeded with the XXH64 of the plan's name, modulo 1,000,000. In stage 0, arms take consecutive buckets in the plan's order. Changing either would move users in running experiments.
 - A restart or an undo works out each arm's buckets again from the ramps, so changing which buckets a ramp moves would move users too.
-- A refused ramp gives the first reason that applies: the number of shares, a share that isn't positive, their total, and then the alarm.
+- A refused ramp gives the first reason that applies: the stage that it names, the number of shares, a share that isn't positive, their total, and then the alarm.
 - A rejected check names the stage at fault only once there has been a ramp. It then fails with `:count_shrank_in_stage` or `:wrong_size_in_stage`, in place of `:count_shrank` or `:wrong_size`.
 - After a ramp, a checkpoint's own `counts` and `worst_counts` are empty. They're in its `pooled_stages`, or under the product rule in its `stages`. One that has more than one of the three is refused.
 - After an undo, the `ramps` in a checkpoint's stages is empty, and `changes` has the ramps and undos in order. If it has both, the `ramps` come first. `restore` fails with `UndoError` on an undo that had no ramp to undo.

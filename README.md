@@ -30,6 +30,7 @@ demo/main.stet follows an experiment from a logging bug to the alarm and an over
 | `monitor.check(counts)` | Takes each arm's total so far, in the plan's order, and returns `:watching`, `:alarmed` or `:overridden`. It fails, and changes nothing, if a count has shrunk or there isn't one for each arm, or if there has been a ramp. |
 | `monitor.ramp(shares)` | Opens the next stage, with a new share for each arm. It fails, and changes nothing, if the shares aren't valid or the monitor is `:alarmed`. |
 | `monitor.undo_ramp()` | Opens the next stage, with the shares and the users' arms from just before the latest ramp that hasn't been undone. It fails, and changes nothing, with `:no_ramp_left`, or else with `:alarmed`. |
+| `monitor.ramp_from(stage, shares)`, `monitor.undo_ramp_from(stage)` | The same, for a sender who saw that stage. If it isn't the current one, they change nothing, and fail with a `WrongStage` whose `current` is. That comes before every other reason. |
 | `monitor.check_stages(rows)` | Like `check`, with a row of counts for every stage so far. It also fails if a row is missing or extra, or if an arm's total is above 2^63 - 1. |
 | `monitor.p_value` | The lowest p-value so far. The alarm fires when it's below the rate. |
 | `monitor.counts`, `monitor.worst_counts` | The latest counts, and those that gave that p-value, as each arm's totals over the stages. |
@@ -64,7 +65,7 @@ An arm whose share falls by n gives up its n highest buckets. Those go, lowest f
 
 **Count each user once, in the stage and arm of their first assignment.** Log `stage` with the arm, and add that user to `rows[assignment.stage][assignment.position]`. Above, bo counts for old in stage 0, and never in stage 1, though he now sees the new page. A new stage's row starts at zero.
 
-**Give every server the same ramps and undos, in the same order.** A user's arm depends on all of the ramps that haven't been undone, and not just the last. Repeating a ramp opens another stage, so look at `monitor.stage()` before you retry one.
+**Give every server the same ramps and undos, in the same order.** A user's arm depends on all of the ramps that haven't been undone, and not just the last. Repeating a `ramp` opens another stage, so if one may be sent twice, use `monitor.ramp_from(stage, shares)`, with the stage that its sender saw.
 
 **A lasting skew adds up over the stages,** whether their shares repeat or differ. [The test](#the-test) has the rule, and what's still slow to catch.
 
@@ -85,7 +86,9 @@ Console.print("{monitor.check_stages([[9_020, 980], [5_040, 4_960], [0, 0]])}") 
 ```
 **Undo when you want things back as they were,** as when a ramp was mistyped or the new page can't take the load. Ramping back to 900,000 and 100,000 would give the same shares, but take the new page from oz, who had it from the start, and leave it with gus, who didn't. Ramp when you want shares that no undo leads to.
 
-Undoing again goes one ramp further back, as far as the plan's own shares, and never redoes a ramp. A ramp to the same shares counts as one, and a refused one doesn't. A ramp after an undo starts from where that left the buckets, and can be undone in its turn. An undo that's sent twice undoes two ramps, so look at `monitor.stage()` before you retry one.
+Undoing again goes one ramp further back, as far as the plan's own shares, and never redoes a ramp. A ramp to the same shares counts as one, and a refused one doesn't. A ramp after an undo starts from where that left the buckets, and can be undone in its turn.
+
+**If an undo may be sent twice, name the stage.** Two calls of `undo_ramp()` undo two ramps, even if both senders looked at the stage first. Of two calls of `undo_ramp_from(2)`, only one is accepted, and the other fails with `WrongStage { current: 3 }`.
 
 **An undo opens a stage, as a ramp does,** so later checks need one more row. It takes back no evidence: keep sending the undone stage's row, with its users counted where they were first assigned. An alarmed monitor can't undo until it's overridden.
 
@@ -114,7 +117,18 @@ import semaphore
 
 const file: Path = "checkout.json"
 
-locked port Experiment = Monitor { check, check_stages, ramp, undo_ramp, assign, checkpoint }
+locked port Experiment = Monitor {
+  check,
+  check_stages,
+  ramp,
+  ramp_from,
+  undo_ramp,
+  undo_ramp_from,
+  stage,
+  assign,
+  checkpoint,
+}
+
 locked port Turns = semaphore.Semaphore
 
 // Makes a call of the monitor, and saves it before the caller is answered. Callers take turns, or
@@ -159,7 +173,9 @@ fn main() {
 ```
 **Make every check, ramp and undo inside `saved`.** Saving after each call isn't enough, since two saves can finish in either order. Requests call `Experiment.assign(user)` directly, and never wait for a save. Give each process its own file. Before a release, `stet needs src/main.stet --fix` adds that file to your limits.
 
-If the save fails, `saved` fails with its error, and that isn't an answer. The running monitor has had the call, so an alarm still stops assignment, but a restart may lose it until another save works. So send it again.
+An operator reads the stage with `seen = saved(() => Experiment.stage())`, which never gives one that a restart would lose. They then send `saved(() => Experiment.ramp_from(seen, shares))` or `saved(() => Experiment.undo_ramp_from(seen))`.
+
+If the save fails, `saved` fails with its error, and that isn't an answer. The running monitor has had the call, so an alarm still stops assignment, but a restart may lose it until another save works. So send it again, naming the same stage if it's a ramp or an undo.
 
 The override can't be listed in the port. If you want it, make the port from a type of your own that holds the Monitor, and call it from a method of that type, where your limits still apply.
 
@@ -217,6 +233,7 @@ Older versions refuse a checkpoint that's saved after a ramp under `:pooled`. Th
 - A plan is accepted exactly when its shares are positive and add up to a million, its arms' names differ, and its rate is above 0 and below 1.
 - A ramp is accepted exactly when it has a positive share for each arm, they add up to a million, and the monitor isn't `:alarmed`.
 - An undo is accepted exactly when a ramp is left to undo and the monitor isn't `:alarmed`.
+- One that names a stage is accepted exactly when that's also the current stage. If it isn't, the refusal is a `WrongStage` that gives the current one.
 - A refused ramp or undo changes nothing. An accepted one keeps the p-value and the status.
 - In every stage, each arm gets exactly its share of the million buckets.
 - A ramp or an undo moves a user only from an arm whose share fell to one whose share rose. No other call on a monitor changes the shares or anyone's arm.
@@ -232,7 +249,7 @@ It's also proved that no index or integer in the package is ever out of range. P
 
 **Where the proofs stop**
 - They don't say that the p-value for some counts is the right one. So neither the false-alarm rate nor that a broken split gets caught is proved.
-- They don't say which bucket a user's id falls in, just which buckets a ramp moves, or which reason a refusal gives.
+- They don't say which bucket a user's id falls in, just which buckets a ramp moves, or which reason a refusal gives, apart from `WrongStage`.
 - They follow one monitor, and take each restart to use its latest checkpoint, unedited. Storing that is your job. An alarm that wasn't saved before a crash is lost unless a later check raises it again, so check the current counts before a restored monitor assigns anyone.
 
 ## What's only tested or checked

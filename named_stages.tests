@@ -1,18 +1,16 @@
 // Ramps and undos whose senders say which stage they saw.
 import cores
-import ./ratio_alarm { Arm, Monitor, Plan }
+import ./ratio_alarm { Arm, Monitor, Plan, RampError, UndoError, WrongStage }
 
 fn checkout() -> Monitor {
   arms = [Arm { name: "old", share: 990_000 }, Arm { name: "new", share: 10_000 }]
   Monitor.new(Plan.new("checkout", arms, 0.001))
 }
 
-locked port Experiment = Monitor { undo_ramp, stage, assign }
+locked port Experiment = Monitor { undo_ramp_from, stage, assign }
 
-// This looks at the stage first, as README.md says to.
 fn undo_from(stage: Int) -> Bool {
-  if Experiment.stage() != stage { return false }
-  Experiment.undo_ramp() catch _ { return false }
+  Experiment.undo_ramp_from(stage) catch _ { return false }
   true
 }
 
@@ -26,4 +24,40 @@ test "two operators who saw the same stage undo one ramp between them" {
       expect Experiment.stage() == 3 and Experiment.assign("bo").arm == "new"
     }
   })
+}
+
+test "a ramp or an undo that's sent again is refused, and gives the current stage" {
+  var monitor = checkout()
+  monitor.ramp_from(0, [500_000, 500_000])
+  expect monitor.ramp_from(0, [500_000, 500_000]) fails WrongStage { current: 1 }
+  monitor.ramp_from(1, [100_000, 900_000])
+  monitor.undo_ramp_from(2)
+  expect monitor.undo_ramp_from(2) fails WrongStage { current: 3 }
+  expect monitor.shares_by_stage[monitor.stage()] == [500_000, 500_000]
+  expect monitor.assign("bo").arm == "new"
+
+  monitor.undo_ramp()
+  expect monitor.stage() == 4 and monitor.assign("bo").arm == "old"
+}
+
+test "the wrong stage comes before every other reason" {
+  var monitor = checkout()
+  wrong = each(1, 7, -1, Int.min_value(), Int.max_value())
+  expect monitor.undo_ramp_from(wrong) fails WrongStage { current: 0 }
+  expect monitor.undo_ramp_from(0) fails UndoError.no_ramp_left
+  expect monitor.ramp_from(wrong, [1_000_000, 0]) fails WrongStage { current: 0 }
+  expect monitor.ramp_from(0, [1_000_000, 0]) fails RampError.share_not_positive(_)
+  expect monitor.checkpoint() == checkout().checkpoint()
+
+  monitor.ramp([500_000, 500_000])
+  expect monitor.check_stages([[0, 0], [5_300, 4_700]]) == :alarmed
+  expect monitor.ramp_from(0, [1, 999_999]) fails WrongStage { current: 1 }
+  expect monitor.ramp_from(1, [1, 999_999]) fails RampError.alarmed
+  expect monitor.undo_ramp_from(0) fails WrongStage { current: 1 }
+  expect monitor.undo_ramp_from(1) fails UndoError.alarmed
+}
+
+test "a refusal for the stage says which is current" {
+  expect "{WrongStage { current: 3 }}"
+    == "the experiment is in stage 3, and not the one that was named"
 }

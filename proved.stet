@@ -7,7 +7,9 @@ pub type Call =
   | check(List<Int>)
   | check_stages(List<List<Int>>)
   | ramp(List<Int>)
+  | ramp_from(Int, List<Int>)
   | undo_ramp
+  | undo_ramp_from(Int)
   | assign(Text)
   | assign_bucket(Bucket)
   | override_alarm(Text)
@@ -67,7 +69,9 @@ pub fn run(edit monitor: Monitor, calls: [Call]) -> List<Assignment> {
       :check(counts) => _ = monitor.check(counts) catch _ { continue }
       :check_stages(rows) => _ = monitor.check_stages(rows) catch _ { continue }
       :ramp(shares) => monitor.ramp(shares) catch _ { continue }
+      :ramp_from(stage, shares) => monitor.ramp_from(stage, shares) catch _ { continue }
       :undo_ramp => monitor.undo_ramp() catch _ { continue }
+      :undo_ramp_from(stage) => monitor.undo_ramp_from(stage) catch _ { continue }
       :assign(user) => assignments.push(monitor.assign(user) catch _ { continue })
       :assign_bucket(bucket) => assignments.push(monitor.assign_bucket(bucket) catch _ { continue })
       :override_alarm(reason) => monitor.override_alarm(reason) catch _ { continue }
@@ -85,7 +89,9 @@ spec fn has_override(calls: [Call]) -> Bool {
 }
 
 spec fn has_ramp_or_undo(calls: [Call]) -> Bool {
-  any call in calls { call is :ramp(_) | :undo_ramp }
+  any call in calls {
+    call is :ramp(_) | :ramp_from(_, _) | :undo_ramp | :undo_ramp_from(_)
+  }
 }
 
 // Ramps, and then makes the calls until one of them undoes that ramp. Returns whether one did. It
@@ -111,8 +117,17 @@ pub fn ramp_until_undone(edit monitor: Monitor, shares: [Int], calls: [Call]) ->
         monitor.ramp(later) catch _ { continue }
         later_ramps += 1
       }
+      :ramp_from(stage, later) => {
+        monitor.ramp_from(stage, later) catch _ { continue }
+        later_ramps += 1
+      }
       :undo_ramp => {
         monitor.undo_ramp() catch _ { continue }
+        if later_ramps == 0 { return true }
+        later_ramps -= 1
+      }
+      :undo_ramp_from(stage) => {
+        monitor.undo_ramp_from(stage) catch _ { continue }
         if later_ramps == 0 { return true }
         later_ramps -= 1
       }

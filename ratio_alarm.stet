@@ -295,6 +295,7 @@ pub fn Monitor.ramp_from(edit self, stage: Int, shares: [Int]) fails WrongStage 
   claim succeeds == (is_current and fit_plan(shares, @plan) and (old self).status() != :alarmed)
   claim if fails { identical(self, old self) } else { @is_opened_by(:ramp(shares), old self) }
 
+  if stage != @stage() { fail WrongStage { current: @stage() } }
   @ramp(shares)
 }
 
@@ -308,6 +309,7 @@ pub fn Monitor.undo_ramp_from(edit self, stage: Int) fails WrongStage | UndoErro
 
   claim if fails { identical(self, old self) } else { @is_opened_by(:undo, old self) }
 
+  if stage != @stage() { fail WrongStage { current: @stage() } }
   @undo_ramp()
 }
 

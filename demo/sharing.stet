@@ -6,7 +6,18 @@ import semaphore
 
 const file: Path = "checkout.json"
 
-locked port Experiment = Monitor { check, check_stages, ramp, undo_ramp, assign, checkpoint }
+locked port Experiment = Monitor {
+  check,
+  check_stages,
+  ramp,
+  ramp_from,
+  undo_ramp,
+  undo_ramp_from,
+  stage,
+  assign,
+  checkpoint,
+}
+
 locked port Turns = semaphore.Semaphore
 
 // Makes a call of the monitor, and saves it before the caller is answered. Callers take turns, or

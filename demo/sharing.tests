@@ -1,3 +1,4 @@
+import ratio_alarm { WrongStage }
 import sim
 import system { FakeDisk }
 import tasks
@@ -32,6 +33,20 @@ test "a restart keeps both of two ramps at once" {
   }
 }
 
+test "an undo that's sent again, because its save failed, undoes one ramp and is kept" {
+  with Experiment = load(checkout()) {
+    for share in [400_000, 100_000] { saved(() => Experiment.ramp([share, 1_000_000 - share])) }
+    seen = saved(() => Experiment.stage())
+
+    Disk.publish.answer_next(:failed(:full))
+    expect saved(() => Experiment.undo_ramp_from(seen)) fails io.Error(_)
+    expect saved(() => Experiment.undo_ramp_from(seen)) fails WrongStage { current: 3 }
+  }
+
+  restarted = load(checkout())
+  expect restarted.stage() == 3 and restarted.shares_by_stage[3] == [400_000, 600_000]
+}
+
 // The first arm's count in every stage, or its share, in steps of 100 or 100,000.
 type Steps = Int where 1 <= it <= 9
 type Request = check(Steps) | ramp(Steps) | undo
@@ -40,16 +55,12 @@ type Requests = List<Request> where it.size <= 3
 fn Request.make(self) {
   match self {
     :check(steps) => {
-      stages = Experiment.checkpoint().stage_count()
-      _ = Experiment.check_stages(List.filled<List<Int>>(stages, [steps * 100, 500]))
+      rows = List.filled<List<Int>>(Experiment.stage() + 1, [steps * 100, 500])
+      _ = Experiment.check_stages(rows)
     }
     :ramp(steps) => Experiment.ramp([steps * 100_000, (10 - steps) * 100_000])
     :undo => Experiment.undo_ramp()
   }
-}
-
-fn Checkpoint.stage_count(self) -> Int {
-  (Monitor.restore(checkout(), self) catch e { panic("{e}") }).stage() + 1
 }
 
 // Returns the monitor as the request left it, if its caller was answered. A refusal is an answer

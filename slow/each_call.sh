@@ -18,10 +18,12 @@ Monitor.checkpoint _ = monitor.checkpoint()
 Monitor.new monitor = Monitor.new(monitor.plan)
 Monitor.override_alarm monitor.override_alarm("a crawler") catch _ { return }
 Monitor.ramp monitor.ramp([1, 999_999]) catch _ { return }
+Monitor.ramp_from monitor.ramp_from(0, [1, 999_999]) catch _ { return }
 Monitor.restore monitor = Monitor.restore(monitor.plan, saved) catch _ { return }
 Monitor.stage _ = monitor.stage()
 Monitor.status _ = monitor.status()
 Monitor.undo_ramp monitor.undo_ramp() catch _ { return }
+Monitor.undo_ramp_from monitor.undo_ramp_from(0) catch _ { return }
 Plan.new _ = Plan.new("other", monitor.plan.arms, 0.5) catch _ { return }
 END
 

@@ -156,8 +156,10 @@ offered=$(stet doc acme/ratio_alarm --quiet | grep -Eo ' (fn|const) [A-Za-z0-9_.
  fn Monitor.new
  fn Monitor.override_alarm
  fn Monitor.ramp
+ fn Monitor.ramp_from
  fn Monitor.restore
  fn Monitor.stage
  fn Monitor.status
  fn Monitor.undo_ramp
+ fn Monitor.undo_ramp_from
  fn Plan.new" ] || { printf 'the public functions have changed, to:\n%s\n' "$offered"; exit 1; }

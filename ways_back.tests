@@ -1,7 +1,7 @@
 // What to do when true checks keep being rejected.
 import json
-import ./helpers { plan_of }
-import ./ratio_alarm { Checkpoint, Monitor }
+import ./helpers { monitor_under, plan_of }
+import ./ratio_alarm { Checkpoint, Monitor, Rule }
 
 // A restart is all that README.md offers.
 fn after_way_back(monitor: Monitor) -> Monitor {
@@ -18,4 +18,52 @@ test "after a check that was too high, the way back lets the true counts raise t
 
   monitor = after_way_back(monitor)
   expect monitor.check([20_000, 5_000]) == :alarmed
+}
+
+type Move = Int where 0 <= it <= 200
+type Step = check(Move, Move) | ramp | undo
+
+// Takes these steps with true counts, carrying on past any that an alarm refuses.
+fn after_steps(rule: Rule, steps: [Step]) -> Monitor {
+  var monitor = monitor_under(rule, plan_of([500_000, 500_000]))
+  for step in steps {
+    match step {
+      :check(more_a, more_b) => {
+        var rows = copy monitor.counts_by_stage
+        rows[monitor.stage()][0] += more_a
+        rows[monitor.stage()][1] += more_b
+        _ = monitor.check_stages(rows)
+      }
+      :ramp => monitor.ramp([300_000, 700_000]) catch :alarmed {}
+      :undo => monitor.undo_ramp() catch _ {}
+    }
+  }
+
+  monitor
+}
+
+test "the way back forgets no evidence, and works unless the mistake gave the lowest p-value" (
+  rule: Rule,
+  steps: List<Step>,
+  stage: u8,
+  extra: (u16, u16),
+) {
+  var monitor = after_steps(rule, steps)
+  true_rows = copy monitor.counts_by_stage
+  true_p_value = monitor.p_value
+
+  var too_high = copy true_rows
+  too_high[Int(stage) % too_high.size][0] += extra.0
+  too_high[Int(stage) % too_high.size][1] += extra.1
+  _ = monitor.check_stages(too_high)
+
+  var back = after_way_back(monitor)
+  expect back.p_value == monitor.p_value and back.status() == monitor.status()
+  expect back.shares_by_stage == monitor.shares_by_stage and back.rule == rule
+  if monitor.p_value == true_p_value {
+    _ = back.check_stages(true_rows)
+    expect back.checkpoint() == after_steps(rule, steps).checkpoint()
+  } else {
+    expect back.check_stages(true_rows) fails :count_shrank(_) | :count_shrank_in_stage(_, _)
+  }
 }

@@ -1,9 +1,9 @@
 # Notes
 ## Open questions
-None.
+- **Should there be a way back when a check that was too high gave the lowest p-value, but no alarm?** Here there's none, and README.md says to start a new experiment. Dropping that check would forget no alarm, but it would raise the p-value, against rule 1. It isn't rare: counts that are ten times too high make ordinary noise look three times as strong.
 
 ## Rules that must always hold
-1. The p-value that I'm shown never rises from one check to the next. No ramp, undo or restart raises it, or clears an alarm.
+1. The p-value that I'm shown never rises from one check to the next. No ramp, undo or restart raises it, or clears an alarm, and nor does the way back from a check that was too high.
 2. If my split is sound, my chance of ever getting an alarm is below the rate that I declared, however often I check and however I ramp or undo, even after looking at the counts.
 3. A check in which any arm's count has shrunk, in any stage, is rejected, and changes nothing.
 4. The alarm fires as soon as the p-value passes my rate. From then on that monitor assigns nobody, unless the override has been used.

@@ -41,6 +41,7 @@ demo/main.stet follows an experiment from a logging bug to the alarm and an over
 | `monitor.assign_bucket(bucket)` | The same, for your own hash or random number from 0 to 999,999. |
 | `monitor.override_alarm(reason)` | Resumes assignment after the alarm. |
 | `monitor.checkpoint()`, `Monitor.restore(plan, checkpoint)` | Carry a monitor over a restart. A new monitor knows of no alarm, so save the checkpoint, which can be written as JSON, after each check, ramp and undo. If callers share the monitor, do that as [shown below](#sharing-a-monitor-in-a-server). `restore` fails with `WrongPlan` unless the plan's name, arms and rate are those that the experiment started with. It also refuses bad shares or counts, and an undo that had no ramp to undo. |
+| `checkpoint.rewound()` | The [way back](#when-checks-keep-being-rejected) from a check that was too high. |
 
 **Count each user once.** The false-alarm rate holds for users who were assigned independently, so counting page views or repeat visits will raise the alarm on a sound split. Read all the arms' counts as of the same moment, too.
 
@@ -93,6 +94,39 @@ Undoing again goes one ramp further back, as far as the plan's own shares, and n
 **An undo opens a stage, as a ramp does,** so later checks need one more row. It takes back no evidence: keep sending the undone stage's row, with its users counted where they were first assigned. An alarmed monitor can't undo until it's overridden.
 
 A restart leaves the same ramps to undo, including those in a checkpoint from before there were undos.
+
+## When checks keep being rejected
+**While checks are rejected, nothing is watched, and users are still assigned.** So alert someone on a `CheckError`. One can come of a race between checks, but two mistakes make every check fail until you mend them. This program makes both.
+
+```stet
+import acme/ratio_alarm { Arm, Monitor, Plan }
+
+fn report(edit monitor: Monitor, rows: [List<Int>]) {
+  status = monitor.check_stages(rows) catch error { return Console.print("{error}") }
+  Console.print("{status}")
+}
+
+fn main() {
+  arms = [Arm { name: "old", share: 500_000 }, Arm { name: "new", share: 500_000 }]
+  var monitor = Monitor.new(Plan.new("checkout", arms, false_alarm_rate: 0.001))
+  _ = monitor.check([5_000, 5_000])
+  _ = monitor.check([50_000, 50_000])  // This is the first mistake.
+
+  var rows: List<List<Int>> = [[20_000, 5_000]]
+  report(edit monitor, rows)  // arm old's count fell from 50000 to 20000
+  monitor = Monitor.restore(monitor.plan, monitor.checkpoint().rewound())
+
+  monitor.ramp([100_000, 900_000])  // The checker doesn't hear of this, which is the second.
+  report(edit monitor, rows)  // expected a row of counts for each of 2 stages, but got 1
+  rows.grow_to(monitor.stage() + 1, [0, 0])
+  report(edit monitor, rows)  // alarmed
+}
+```
+**After a check that was too high, restore from the latest checkpoint, `rewound()`.** That takes the counts back to `worst_counts_by_stage`, so the true ones are accepted again. It keeps the p-value, any alarm, the stages and every user's arm. Like any restart, it forgets an override. Don't restore an older checkpoint or make a new monitor, since either can forget an alarm. For the shared monitor below, stop the server, run `io.save(file, json.encode(load(plan).checkpoint().rewound()))`, and start it again.
+
+**There's no way back if the mistaken check gave the lowest p-value,** since that never rises. You can tell by `worst_counts_by_stage`, which then has the mistaken counts. If that check raised the alarm, it stays raised. If it didn't, you're unwatched until the true counts catch up, so stop assigning, and start a new experiment with its own name and counts.
+
+**After a missed ramp or undo, send a row for every stage.** Checks fail with `:wrong_rows`, which says how many there are. Have the checker read `stage()` before each check, and count each user in the stage that was logged with them. Zeros will do for a stage that has had no counts yet, but its users are unwatched until they're counted. If it's the monitor that missed the ramp or the undo, send it that. Neither forgets anything.
 
 ## Overriding the alarm
 An operator who has found a harmless cause can call `monitor.override_alarm("a crawler reloaded the old page")`. Assignment then resumes for the rest of that monitor's life, and each one has `is_after_override` set. Log that with the arm. An overridden monitor may ramp and undo.
@@ -221,7 +255,7 @@ Older versions refuse a checkpoint that's saved after a ramp under `:pooled`. Th
 **Checks**
 - The p-value never rises, and an alarm never clears. After an accepted check, the p-value is the lower of what it was and what those counts give.
 - A check is accepted exactly when it has a count for each arm in each stage, none has shrunk, and no arm's total is above 2^63 - 1. A rejected check changes nothing.
-- No call changes a monitor's rule, or lowers its count in any stage. `counts` and `worst_counts` are the totals over the stages.
+- No call on a monitor changes its rule, or lowers its count in any stage. `counts` and `worst_counts` are the totals over the stages.
 
 **Assignment and the override**
 - Assignment is refused exactly when the p-value is below the rate and there's been no override.
@@ -243,6 +277,7 @@ Older versions refuse a checkpoint that's saved after a ramp under `:pooled`. Th
 - A checkpoint that's written as JSON and read back can be restored under the plan that its experiment started with, and under no other.
 - A restart keeps the rule, stages, counts, worst counts, p-value, ramps to undo and every user's arm. It neither clears an alarm nor raises one.
 - A restart forgets an override, so an overridden monitor comes back `:alarmed`.
+- A monitor's rewound checkpoint can always be restored. That takes the counts back to the worst ones, and keeps the rule, stages, p-value, ramps to undo and every user's arm. It neither clears an alarm nor raises one.
 - A checkpoint is refused if it holds shares or counts that would have been refused, or an undo that had no ramp to undo.
 
 It's also proved that no index or integer in the package is ever out of range. Passing `assign_bucket` a number outside 0 to 999,999 panics in your own code.
@@ -261,6 +296,7 @@ It's also proved that no index or integer in the package is ever out of range. P
 - That a ramp frees the highest buckets and hands them out lowest first is tested against a plain model. test/many_ramps.stet times 1,000 ramps, a restart and 1,000 undos.
 - That the statistic is a number is checked on every call, which would otherwise panic. The proofs assume that it is, and a program that says `must not panic` can't be released with a call of `check` or `check_stages`.
 - **The ban** is the compiler's to enforce. test/hosts.sh shows that it stops a build, whether the override is called directly or through a server's own wrapper and port, that the `only` line stops another module from making or restoring a monitor, and that the other ways around it which we could think of don't build. No proof would catch a new function in this package that set the override or made an assignment itself, so the script also fails whenever a public function is added.
-- **That importers can be released** is tested. test/releases.sh releases the first example above, a program that ramps, undoes, overrides and restarts, and one that reaches this package through another. slow/each_call.sh releases an importer of each public function by itself. It takes a few minutes, so run it by hand after changing a claim.
+- **That importers can be released** is tested. test/releases.sh releases this page's first example and the one on rejected checks, a program that ramps, undoes, overrides and restarts, and one that reaches this package through another. slow/each_call.sh releases an importer of each public function by itself. It takes a few minutes, so run it by hand after changing a claim.
+- That the true counts are accepted after each way back from rejected checks is tested.
 - **The way to share and save** is tested. It's demo/sharing.stet, whose tests simulate racing callers, a failing disk, deadlines and a power cut. test/sharing.sh builds it from this page, and races two checks, and two ramps, 200 times on real cores.
 - That the hash spreads users evenly over the buckets is tested. So is sharing a monitor between checks, ramps, undos, assignments and overrides that race.

@@ -177,3 +177,25 @@ pub fn restart(monitor: Monitor, plan: Plan) -> Monitor {
   prove restored.p_value == monitor.p_value
   restored
 }
+
+// Takes README.md's way back from a check that was too high.
+pub fn rewind(monitor: Monitor) -> Monitor {
+  // It always works, and the counts are then the worst ones.
+  claim succeeds and result.counts_by_stage == monitor.worst_counts_by_stage
+
+  // It forgets no evidence, and neither clears an alarm nor raises one.
+  claim if succeeds {
+    result.p_value == monitor.p_value
+      and result.rule == monitor.rule
+      and result.status() == if monitor.status() == :watching { :watching } else { :alarmed }
+  }
+
+  // The stages, the ramps that are left to undo and every user's arm stay as they were.
+  claim if succeeds {
+    result.shares_by_stage == monitor.shares_by_stage
+      and result.standing() == monitor.standing()
+      and every bucket: Bucket { result.arm_at(bucket) == monitor.arm_at(bucket) }
+  }
+
+  Monitor.restore(monitor.plan, monitor.checkpoint().rewound())
+}

@@ -377,6 +377,19 @@ pub fn Monitor.checkpoint(self) -> Checkpoint {
   }
 }
 
+// The way back from a check that was too high. It takes the counts back to those that gave the
+// lowest p-value, so a monitor that's restored from it has the same p-value, and the same alarm.
+pub fn Checkpoint.rewound(self) -> Checkpoint {
+  Checkpoint {
+    ..self,
+    counts: @worst_counts,
+    stages: @stages.map(stages => stages.rewound()),
+    pooled_stages: @pooled_stages.map(stages => stages.rewound()),
+  }
+}
+
+fn SavedStages.rewound(self) -> SavedStages { SavedStages { ..self, counts: @worst_counts } }
+
 fn Monitor.saved_stages(self) -> SavedStages {
   claim result.listed() == @changes()
   claim result.counts == @counts_by_stage and result.worst_counts == @worst_counts_by_stage

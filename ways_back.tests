@@ -3,9 +3,11 @@ import json
 import ./helpers { monitor_under, plan_of }
 import ./ratio_alarm { Checkpoint, Monitor, Rule }
 
-// A restart is all that README.md offers.
 fn after_way_back(monitor: Monitor) -> Monitor {
-  Monitor.restore(monitor.plan, json.decode<Checkpoint>(json.encode(monitor.checkpoint())))
+  Monitor.restore(
+    monitor.plan,
+    json.decode<Checkpoint>(json.encode(monitor.checkpoint().rewound())),
+  )
 }
 
 test "after a check that was too high, the way back lets the true counts raise the alarm" {
@@ -18,6 +20,35 @@ test "after a check that was too high, the way back lets the true counts raise t
 
   monitor = after_way_back(monitor)
   expect monitor.check([20_000, 5_000]) == :alarmed
+}
+
+test "the way back keeps an alarm, whether a true check raised it or the mistaken one" {
+  var monitor = Monitor.new(plan_of([500_000, 500_000]))
+  (first, mistaken) = each(([5_300, 4_700], [50_000, 50_000]), ([5_100, 4_900], [51_000, 49_000]))
+  _ = monitor.check(first)
+  expect monitor.check(mistaken) == :alarmed
+  expect after_way_back(monitor).assign("ann") fails _
+}
+
+test "a checker that missed a ramp or an undo is heard again once it has a row for every stage" {
+  var monitor = Monitor.new(plan_of([500_000, 500_000]))
+  monitor.ramp([300_000, 700_000])
+  var rows: List<List<Int>> = [[5_000, 5_000], [6_000, 4_000]]
+  if each(false, true) { monitor.undo_ramp() } else { monitor.ramp([100_000, 900_000]) }
+  expect monitor.check_stages(rows) fails :wrong_rows(size) and size.stages == 3
+  expect monitor.status() == :watching
+
+  rows.grow_to(monitor.stage() + 1, [0, 0])
+  expect monitor.check_stages(rows) == :alarmed
+}
+
+test "a monitor that missed a ramp takes the checker's rows once it's sent that ramp" {
+  var monitor = Monitor.new(plan_of([500_000, 500_000]))
+  rows: List<List<Int>> = [[5_000, 5_000], [6_000, 4_000]]
+  expect monitor.check_stages(rows) fails :wrong_rows(size) and size.stages == 1
+
+  monitor.ramp_from(0, [300_000, 700_000])
+  expect monitor.check_stages(rows) == :alarmed
 }
 
 type Move = Int where 0 <= it <= 200

@@ -1,4 +1,4 @@
-import ratio_alarm { WrongStage }
+import ratio_alarm { CheckError, WrongStage }
 import sim
 import system { FakeDisk }
 import tasks
@@ -45,6 +45,18 @@ test "an undo that's sent again, because its save failed, undoes one ramp and is
 
   restarted = load(checkout())
   expect restarted.stage() == 3 and restarted.shares_by_stage[3] == [400_000, 600_000]
+}
+
+test "a stopped server's file can be rewound, as README.md says" {
+  with Experiment = load(checkout()) {
+    for count in [5_000, 50_000] { _ = saved(() => Experiment.check([count, count])) }
+    expect saved(() => Experiment.check([20_000, 5_000])) fails CheckError.count_shrank(_)
+  }
+
+  io.save(file, json.encode(load(checkout()).checkpoint().rewound()))
+  with Experiment = load(checkout()) {
+    expect saved(() => Experiment.check([20_000, 5_000])) == :alarmed
+  }
 }
 
 // The first arm's count in every stage, or its share, in steps of 100 or 100,000.

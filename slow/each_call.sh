@@ -10,6 +10,7 @@ trap 'rm -rf "$work"' EXIT
 
 # Each line is a function's name, and then a call of it.
 cat > "$work/calls" <<'END'
+Checkpoint.rewound _ = saved.rewound()
 Monitor.assign _ = monitor.assign("ann") catch _ { return }
 Monitor.assign_bucket _ = monitor.assign_bucket(7) catch _ { return }
 Monitor.check _ = monitor.check([1, 2]) catch _ { return }

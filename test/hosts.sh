@@ -148,6 +148,7 @@ prints 'assignment has stopped, because the traffic split looks broken' "$only_m
 # run if it changes a monitor or makes an assignment, and to the `only` line if it makes a monitor.
 offered=$(stet doc acme/ratio_alarm --quiet | grep -Eo ' (fn|const) [A-Za-z0-9_.]+' | LC_ALL=C sort)
 [ "$offered" = "\
+ fn Checkpoint.rewound
  fn Monitor.assign
  fn Monitor.assign_bucket
  fn Monitor.check

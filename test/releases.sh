@@ -26,11 +26,21 @@ prints() {
   [ "$output" = "$1" ] || { printf 'expected:\n%s\nbut got:\n%s\n' "$1" "$output"; exit 1; }
 }
 
+# Prints README.md's first example below the heading $1.
+example() {
+  sed -n "/^$1/,\$p" "$package/README.md" | awk '/^```/ { fences += 1; next } fences == 1'
+}
+
 start first
-awk '/^```/ { fences += 1; next } fences == 1' "$package/README.md" | prints 'old
+example '# ratio_alarm' | prints 'old
 watching
 alarmed
 assignment has stopped, because the traffic split looks broken'
+
+start ways_back
+example '## When checks keep' | prints "arm old's count fell from 50000 to 20000
+expected a row of counts for each of 2 stages, but got 1
+alarmed"
 
 start everything
 prints 'alarmed in stage 2, and then bo gets old' <<'END'

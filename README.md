@@ -294,9 +294,9 @@ It's also proved that no index or integer in the package is ever out of range. P
   - work out the exact chance of an alarm, over 2,000 checks of two arms, shorter runs of three and seven, and runs whose ramps and undos depend on the counts, under both rules.
 - It's tested that a lasting loss is caught over up to 1,000 generated stages, that pooling at most doubles a p-value, and that it changes none in stage 0. So is which rule an older checkpoint gets, and that a reader which doesn't know of pooling refuses a pooled one.
 - That a ramp frees the highest buckets and hands them out lowest first is tested against a plain model. test/many_ramps.stet times 1,000 ramps, a restart and 1,000 undos.
-- That the statistic is a number is checked on every call, which would otherwise panic. The proofs assume that it is, and a program that says `must not panic` can't be released with a call of `check` or `check_stages`.
+- That the statistic is a number is checked on every call, which would otherwise panic. The proofs assume that it is, and a program that says `must not panic` can't be released with a check or a `restore`, nor with an undo.
 - **The ban** is the compiler's to enforce. test/hosts.sh shows that it stops a build, whether the override is called directly or through a server's own wrapper and port, that the `only` line stops another module from making or restoring a monitor, and that the other ways around it which we could think of don't build. No proof would catch a new function in this package that set the override or made an assignment itself, so the script also fails whenever a public function is added.
-- **That importers can be released** is tested. test/releases.sh releases this page's first example and the one on rejected checks, a program that ramps, undoes, overrides and restarts, and one that reaches this package through another. slow/each_call.sh releases an importer of each public function by itself. It takes a few minutes, so run it by hand after changing a claim.
+- **That importers can be released** is tested. test/readme.sh releases this page's first example. slow/releases.sh releases a program that ramps, undoes, overrides and restarts, and one that reaches this package through another. slow/each_call.sh releases an importer of each public function by itself. Those two take minutes, so run them by hand from this folder after changing a claim.
 - That the true counts are accepted after each way back from rejected checks is tested.
-- **The way to share and save** is tested. It's demo/sharing.stet, whose tests simulate racing callers, a failing disk, deadlines and a power cut. test/sharing.sh builds it from this page, and races two checks, and two ramps, 200 times on real cores.
+- **The way to share and save** is tested. It's demo/sharing.stet, whose tests simulate racing callers, a failing disk, deadlines and a power cut. test/readme.sh builds it from this page, and races two checks, and two ramps, 200 times on real cores.
 - That the hash spreads users evenly over the buckets is tested. So is sharing a monitor between checks, ramps, undos, assignments and overrides that race.

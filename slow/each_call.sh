@@ -1,12 +1,8 @@
 #!/bin/sh
 # Which of the package's claims an importer can prove depends on which of its code that importer
 # reaches. So for each public function, this releases a package that calls no other, and then a
-# program that imports that package. Run it from the package's folder.
-set -e
-
-package=$PWD
-work=$(mktemp -d)
-trap 'rm -rf "$work"' EXIT
+# program that imports that package.
+. test/importers
 
 # Each line is a function's name, and then a call of it.
 cat > "$work/calls" <<'END'
@@ -28,17 +24,10 @@ Monitor.undo_ramp_from monitor.undo_ramp_from(0) catch _ { return }
 Plan.new _ = Plan.new("other", monitor.plan.arms, 0.5) catch _ { return }
 END
 
-start() {
-  mkdir -p "$work/$1"
-  cd "$work/$1"
-  cp "$package/package.stet" .
-  stet add "$package" acme/ratio_alarm
-}
-
 # The package and the program each have a claim that follows from Monitor's, so their releases have
 # to prove those.
 release_package() {
-  start "$1/caller" || return
+  start "$1/caller"
   cat > caller.stet <<END
 pub module
 
@@ -50,17 +39,18 @@ pub fn call(edit monitor: Monitor, saved: Checkpoint) {
   $2
 }
 END
-  stet check --fix  # This adds the `uses` that the override needs.
-  stet release
+  quietly stet check --fix  # This adds the `uses` that the override needs.
+  quietly stet release
 }
 
 release_program() {
-  start "$1/program" && stet add "$work/$1/caller" acme/caller && mkdir src || return
+  start "$1/program"
+  quietly stet add "$work/$1/caller" acme/caller
   if [ "$1" = Monitor.override_alarm ]; then
     sed -i "/^package acme.caller/a\\  may use ratio_alarm.$1" package.stet
   fi
 
-  cat > src/main.stet <<'END'
+  release <<'END'
 import acme/caller
 import acme/ratio_alarm { Arm, Checkpoint, Monitor, Plan }
 
@@ -78,17 +68,14 @@ fn main() {
   Console.print("{p_value_after_call(Plan.new("checkout", arms, 0.001))}")
 }
 END
-  stet release && out/main
+  prints 1
 }
 
-refused=0
 while read -r name call; do
-  if ! { release_package "$name" "$call" && release_program "$name"; } > "$work/log" 2>&1; then
-    echo "$name: $(tail -n 1 "$work/log")"
-    refused=1
-  fi
+  echo "$name"
+  release_package "$name" "$call"
+  release_program "$name"
 done < "$work/calls"
 
 offered=$(stet doc acme/ratio_alarm --quiet | sed -En 's/.* fn ([A-Za-z0-9_.]+).*/\1/p' | LC_ALL=C sort)
 [ "$offered" = "$(cut -d ' ' -f 1 "$work/calls")" ] || { echo "a function isn't listed"; exit 1; }
-exit $refused

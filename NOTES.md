@@ -14,7 +14,7 @@
 9. Only a ramp or an undo changes shares. Either moves a user only from an arm whose share fell to an arm whose share rose.
 10. After an undo, every user has exactly the arm that they had just before the ramp that it undid.
 11. A refused ramp or undo changes nothing. One that names a stage other than the current one is refused.
-12. A program or a package that imports this one can be released, whichever calls it uses.
+12. A program or a package that imports this one can be released, whichever calls it uses, unless it says `must not panic`.
 13. If I share and save a monitor as README.md shows, a restart loses no check, ramp or undo whose caller has been answered.
 14. An older version of the package refuses any checkpoint that it would judge differently.
 

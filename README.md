@@ -30,7 +30,7 @@ demo/main.stet follows an experiment from a logging bug to the alarm and an over
 | `monitor.check(counts)` | Takes each arm's total so far, in the plan's order, and returns `:watching`, `:alarmed` or `:overridden`. It fails, and changes nothing, if a count has shrunk or there isn't one for each arm, or if there has been a ramp. |
 | `monitor.ramp(shares)` | Opens the next stage, with a new share for each arm. It fails, and changes nothing, if the shares aren't valid or the monitor is `:alarmed`. |
 | `monitor.undo_ramp()` | Opens the next stage, with the shares and the users' arms from just before the latest ramp that hasn't been undone. It fails, and changes nothing, with `:no_ramp_left`, or else with `:alarmed`. |
-| `monitor.ramp_from(stage, shares)`, `monitor.undo_ramp_from(stage)` | The same, for a sender who saw that stage. If it isn't the current one, they change nothing, and fail with a `WrongStage` whose `current` is. That comes before every other reason. |
+| `monitor.ramp_from(stage, shares)`, `monitor.undo_ramp_from(stage)` | The same, for a sender who saw that stage. If it isn't the current one, they change nothing, and fail with `WrongStage`, which gives the `current` stage. That comes before every other reason. |
 | `monitor.check_stages(rows)` | Like `check`, with a row of counts for every stage so far. It also fails if a row is missing or extra, or if an arm's total is above 2^63 - 1. |
 | `monitor.p_value` | The lowest p-value so far. The alarm fires when it's below the rate. |
 | `monitor.counts`, `monitor.worst_counts` | The latest counts, and those that gave that p-value, as each arm's totals over the stages. |

@@ -119,6 +119,7 @@ pub fn Split.ramped(self, shares: [Int]) -> Split {
           == shares[arm]
       }
 
+      // Each piece that's handed over keeps the debts in balance.
       invariant are_owed(owed, @shares, shares, taker)
       invariant moved_fairly(@runs, runs, @shares, shares)
       decreases run.end - start

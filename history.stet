@@ -68,6 +68,8 @@ pub fn History.undo(edit self) {
   var reached = @snapshots.pop() else Snapshot { depth: 1, split: Split.new(@standing[0]) }
   while reached.depth < goal {
     invariant reached.depth <= goal and reached.is_of(@standing)
+
+    // The snapshots are all shallower than the replay, and each is the split at its depth.
     invariant are_in_order(@snapshots, reached.depth)
     invariant every snapshot in @snapshots { snapshot.is_of(@standing) }
     decreases goal - reached.depth
@@ -75,6 +77,7 @@ pub fn History.undo(edit self) {
     @snapshots.push(reached)
     halfway = (reached.depth + goal + 1) / 2
     while reached.depth < halfway {
+      // The replay gives the very split that the ramps first gave.
       invariant reached.depth <= halfway and reached.is_of(@standing)
       decreases halfway - reached.depth
 

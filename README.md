@@ -38,9 +38,9 @@ demo/main.stet follows an experiment from a logging bug to the alarm and an over
 | `monitor.stage()` | The current stage, which starts at 0. |
 | `monitor.shares_by_stage`, `counts_by_stage`, `worst_counts_by_stage` | A row for each stage. The worst counts are zero for stages that were opened since that check. |
 | `monitor.assign(user)` | Returns the user's `arm`, its `position`, the `stage` and the tag `is_after_override`. It fails with `Halted` after the alarm. |
-| `monitor.assign_bucket(bucket)` | The same, for your own hash or random number from 0 to 999,999. |
+| `monitor.assign_bucket(bucket)` | The same, for your own hash or random number from 0 to 999,999. `Bucket.of(n)` tests one first. |
 | `monitor.override_alarm(reason)` | Resumes assignment after the alarm. |
-| `monitor.checkpoint()`, `Monitor.restore(plan, checkpoint)` | Carry a monitor over a restart. A new monitor knows of no alarm, so save the checkpoint, which can be written as JSON, after each check, ramp and undo. If callers share the monitor, do that as [shown below](#sharing-a-monitor-in-a-server). `restore` fails with `WrongPlan` unless the plan's name, arms and rate are those that the experiment started with. It also refuses bad shares or counts, and an undo that had no ramp to undo. |
+| `monitor.checkpoint()`, `Monitor.restore(plan, checkpoint)` | Carry a monitor over a restart. A new monitor knows of no alarm, so save the checkpoint, which can be written as JSON, after each check, ramp and undo. If callers share the monitor, do that as [shown below](#sharing-a-monitor-in-a-server). `restore` fails with `WrongPlan` unless the plan's name, arms and rate are those that the experiment started with. It also refuses bad shares or counts, and fails with `UndoError` on an undo that had no ramp to undo. |
 | `checkpoint.rewound()` | The [way back](#when-checks-keep-being-rejected) from a check that was too high. |
 
 **Count each user once.** The false-alarm rate holds for users who were assigned independently, so counting page views or repeat visits will raise the alarm on a sound split. Read all the arms' counts as of the same moment, too.
@@ -129,7 +129,7 @@ fn main() {
 **After a missed ramp or undo, send a row for every stage.** Checks fail with `:wrong_rows`, which says how many there are. Have the checker read `stage()` before each check, and count each user in the stage that was logged with them. Zeros will do for a stage that has had no counts yet, but its users are unwatched until they're counted. If it's the monitor that missed the ramp or the undo, send it that. Neither forgets anything.
 
 ## Overriding the alarm
-An operator who has found a harmless cause can call `monitor.override_alarm("a crawler reloaded the old page")`. Assignment then resumes for the rest of that monitor's life, and each one has `is_after_override` set. Log that with the arm. An overridden monitor may ramp and undo.
+An operator who has found a harmless cause can call `monitor.override_alarm("a crawler reloaded the old page")`. Assignment then resumes for the rest of that monitor's life, since the alarm never fires again, and each one has `is_after_override` set. Log that with the arm. An overridden monitor may ramp and undo.
 
 To forbid it, put the first of these lines in your package.stet's `limits` block, and a program that calls it won't build. `nobody may use other opt-outs` bans it too.
 ```

@@ -1,5 +1,5 @@
 import random
-import ./helpers { arms_of, draw_shares }
+import ./helpers { arms_of, draw_shares, edges_of }
 
 fn even_plan(name: Str) -> Plan { Plan.new(name, arms_of([500_000, 500_000]), 0.001) }
 fn bucket_in(experiment: Str, user: Str) -> Int { bucket_of(even_plan(experiment), user) }
@@ -49,21 +49,13 @@ test "ids that differ only at one end of a long text are still split evenly" {
   expect (in_second - 5_000).abs() < 200
 }
 
-// Lists each bucket whose arm isn't that of the one before, along with its arm.
-fn edges_of(split: Split) -> List<(Int, Int)> {
-  var edges: List<(Int, Int)> = [(0, split.arm_at(0))]
-  for bucket in 1..1_000_000 {
-    arm = split.arm_at(bucket)
-    if arm != edges[edges.size - 1].1 { edges.push((bucket, arm)) }
-  }
-
-  edges
-}
-
 test "a ramp frees each falling arm's highest buckets, and fills the rising arms in order" {
   first = Split.new([800_000, 100_000, 100_000]).ramped([400_000, 300_000, 300_000])
-  expect edges_of(first) == [(0, 0), (400_000, 1), (600_000, 2), (800_000, 1), (900_000, 2)]
-  expect edges_of(first.ramped([500_000, 150_000, 350_000]))
+  expect edges_of(bucket => first.arm_at(bucket))
+    == [(0, 0), (400_000, 1), (600_000, 2), (800_000, 1), (900_000, 2)]
+
+  second = first.ramped([500_000, 150_000, 350_000])
+  expect edges_of(bucket => second.arm_at(bucket))
     == [(0, 0), (400_000, 1), (550_000, 0), (600_000, 2), (800_000, 0), (850_000, 2)]
 }
 

@@ -1,6 +1,8 @@
+// What the tests of several subjects share.
+import json
 import random
 import ./plan { Arm, Plan }
-import ./ratio_alarm { Checkpoint, Monitor, Rule, SavedStages }
+import ./ratio_alarm { Bucket, Checkpoint, Monitor, Rule, SavedStages }
 
 // Names the arms "0", "1" and so on.
 pub fn arms_of(shares: [Int]) -> List<Arm> {
@@ -8,6 +10,29 @@ pub fn arms_of(shares: [Int]) -> List<Arm> {
 }
 
 pub fn plan_of(shares: [Int], rate: F64 = 0.001) -> Plan { Plan.new("test", arms_of(shares), rate) }
+
+pub fn even_split(rate: F64 = 0.001) -> Monitor { Monitor.new(plan_of([500_000, 500_000], rate)) }
+
+// README.md's experiment. A user's bucket depends on its name.
+pub fn checkout_plan(old_share: Int) -> Plan {
+  arms = [Arm { name: "old", share: old_share }, Arm { name: "new", share: 1_000_000 - old_share }]
+  Plan.new("checkout", arms, 0.001)
+}
+
+// An even split whose names are short, for checkpoints that are written out in full.
+pub fn plan_e() -> Plan {
+  Plan.new("e", [Arm { name: "a", share: 500_000 }, Arm { name: "b", share: 500_000 }], 0.001)
+}
+
+// Restores a monitor from a checkpoint's JSON.
+pub fn restored(plan: Plan, saved: Str) -> Monitor {
+  Monitor.restore(plan, json.decode<Checkpoint>(saved))
+}
+
+// Saves a monitor as JSON, and restores it.
+pub fn restarted(monitor: Monitor) -> Monitor {
+  restored(monitor.plan, json.encode(monitor.checkpoint()))
+}
 
 // A monitor with no users yet. Only a checkpoint can give one the product rule.
 pub fn monitor_under(rule: Rule, plan: Plan) -> Monitor {
@@ -44,6 +69,19 @@ pub fn draw_shares(edit rng: random.Rng, arms: Int, block: Int = 1) -> List<Int>
   ends = cuts.keys().sorted()
   List.filled_by(arms, at => ends[at + 1] - ends[at])
 }
+
+// Lists each bucket whose arm isn't that of the one before, along with its arm.
+pub fn edges_of(arm_at: fn(Bucket) -> Int) -> List<(Int, Int)> {
+  var edges: List<(Int, Int)> = [(0, arm_at(0))]
+  for bucket in 1..1_000_000 {
+    arm = arm_at(bucket)
+    if arm != edges[edges.size - 1].1 { edges.push((bucket, arm)) }
+  }
+
+  edges
+}
+
+pub fn has_six_figures(actual: F64, wanted: F64) -> Bool { (actual / wanted - 1.0).abs() < 5e-6 }
 
 pub fn is_close(actual: F64, wanted: F64) -> Bool {
   (actual - wanted).abs() <= 1e-11 * max(1.0, wanted.abs())

@@ -1,11 +1,7 @@
 // Ramps and undos whose senders say which stage they saw.
 import cores
-import ./ratio_alarm { Arm, Monitor, Plan, RampError, UndoError, WrongStage }
-
-fn checkout() -> Monitor {
-  arms = [Arm { name: "old", share: 990_000 }, Arm { name: "new", share: 10_000 }]
-  Monitor.new(Plan.new("checkout", arms, 0.001))
-}
+import ./helpers { checkout_plan }
+import ./ratio_alarm { Monitor, RampError, UndoError, WrongStage }
 
 locked port Experiment = Monitor { undo_ramp_from, stage, assign }
 
@@ -16,7 +12,7 @@ fn undo_from(stage: Int) -> Bool {
 
 test "two operators who saw the same stage undo one ramp between them" {
   simulate(only: [], () => {
-    var monitor = checkout()
+    var monitor = Monitor.new(checkout_plan(990_000))
     monitor.ramp([500_000, 500_000])
     monitor.ramp([100_000, 900_000])
     with Experiment = monitor {
@@ -27,7 +23,7 @@ test "two operators who saw the same stage undo one ramp between them" {
 }
 
 test "a ramp or an undo that's sent again is refused, and gives the current stage" {
-  var monitor = checkout()
+  var monitor = Monitor.new(checkout_plan(990_000))
   monitor.ramp_from(0, [500_000, 500_000])
   expect monitor.ramp_from(0, [500_000, 500_000]) fails WrongStage { current: 1 }
   monitor.ramp_from(1, [100_000, 900_000])
@@ -41,13 +37,13 @@ test "a ramp or an undo that's sent again is refused, and gives the current stag
 }
 
 test "the wrong stage comes before every other reason" {
-  var monitor = checkout()
+  var monitor = Monitor.new(checkout_plan(990_000))
   wrong = each(1, 7, -1, Int.min_value(), Int.max_value())
   expect monitor.undo_ramp_from(wrong) fails WrongStage { current: 0 }
   expect monitor.undo_ramp_from(0) fails UndoError.no_ramp_left
   expect monitor.ramp_from(wrong, [1_000_000, 0]) fails WrongStage { current: 0 }
   expect monitor.ramp_from(0, [1_000_000, 0]) fails RampError.share_not_positive(_)
-  expect monitor.checkpoint() == checkout().checkpoint()
+  expect monitor.checkpoint() == Monitor.new(monitor.plan).checkpoint()
 
   monitor.ramp([500_000, 500_000])
   expect monitor.check_stages([[0, 0], [5_300, 4_700]]) == :alarmed

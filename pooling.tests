@@ -1,8 +1,8 @@
 // Skews that last over many stages.
 import json
 import random
-import ./helpers { draw_shares, plan_of }
-import ./ratio_alarm { Arm, CheckError, Checkpoint, Monitor, Plan }
+import ./helpers { draw_shares, even_split, has_six_figures, plan_e, plan_of, restarted, restored }
+import ./ratio_alarm { CheckError, Checkpoint, Monitor }
 
 // Starts with the first of these shares, and ramps to each of the others.
 fn ramped_through(shares: [List<Int>]) -> Monitor {
@@ -18,9 +18,9 @@ test "a slight skew is caught over many stages with the same shares" {
 }
 
 test "a monitor that never ramps gives the one stage's own p-value" {
-  var monitor = Monitor.new(plan_of([500_000, 500_000]))
+  var monitor = even_split()
   expect monitor.check([505_000, 495_000]) == :alarmed
-  expect (monitor.p_value / 6.41080e-21 - 1.0).abs() < 5e-6
+  expect has_six_figures(monitor.p_value, 6.41080e-21)
 }
 
 // The first arm's share slides from 60% to 40.2%, and it has this many extra users in each stage.
@@ -43,12 +43,8 @@ test "sliding shares raise no alarm by themselves" {
 test "a slight skew is caught as the shares slide, and a restart keeps the alarm" {
   monitor = after_sliding(extra: 50)
   expect monitor.status() == :alarmed
-  expect (monitor.p_value / 1.30731e-20 - 1.0).abs() < 5e-6
-  expect restored(monitor.plan, json.encode(monitor.checkpoint())).status() == :alarmed
-}
-
-fn restored(plan: Plan, saved: Str) -> Monitor {
-  Monitor.restore(plan, json.decode<Checkpoint>(saved))
+  expect has_six_figures(monitor.p_value, 1.30731e-20)
+  expect restarted(monitor).status() == :alarmed
 }
 
 type ArmCount = Int where 2 <= it <= 5
@@ -79,10 +75,6 @@ test "an arm that loses 3% of two million users is caught, however they're cut i
   expect ramped_through(monitor.shares_by_stage).check_stages(sound) == :watching
 }
 
-fn plan_e() -> Plan {
-  Plan.new("e", [Arm { name: "a", share: 500_000 }, Arm { name: "b", share: 500_000 }], 0.001)
-}
-
 const saved_before_pooling = `{"name":"e","arms":[{"name":"a","share":500000},`
   + `{"name":"b","share":500000}],"false_alarm_rate":0.001,"worst_counts":[],"counts":[],`
   + `"stages":{"ramps":[[800000,200000]],"worst_counts":[[5000,5000],[8182,1818]],`
@@ -92,7 +84,7 @@ const saved_before_pooling = `{"name":"e","arms":[{"name":"a","share":500000},`
 test "the upgrade doesn't clear an alarm" {
   monitor = restored(plan_e(), saved_before_pooling)
   expect monitor.status() == :alarmed and monitor.stage() == 1 and monitor.rule == :product
-  expect (monitor.p_value / 0.000711282 - 1.0).abs() < 5e-6
+  expect has_six_figures(monitor.p_value, 0.000711282)
   expect json.encode(monitor.checkpoint()) == saved_before_pooling
 }
 
@@ -103,7 +95,7 @@ test "the upgrade doesn't raise an alarm, and nor does a later ramp or restart" 
   expect monitor.status() == :watching and monitor.p_value == 1.0
 
   monitor.ramp([500_000, 500_000])
-  monitor = restored(monitor.plan, json.encode(monitor.checkpoint()))
+  monitor = restarted(monitor)
   expect monitor.check_stages(monitor.counts_by_stage) == :watching and monitor.p_value == 1.0
 }
 

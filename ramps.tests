@@ -1,23 +1,18 @@
 // Experiments whose shares change as they run.
 import json
-import ./helpers { monitor_under, plan_of, saved_under }
-import ./ratio_alarm {
-  Arm, Assignment, CheckError, Checkpoint, Halted, Monitor, Plan, RampError, Rule, WrongPlan,
+import ./helpers {
+  checkout_plan, has_six_figures, monitor_under, plan_e, plan_of, restored, saved_under,
 }
-
-fn has_six_figures(actual: F64, wanted: F64) -> Bool { (actual / wanted - 1.0).abs() < 5e-6 }
+import ./ratio_alarm {
+  Assignment, CheckError, Checkpoint, Halted, Monitor, RampError, Rule, WrongPlan,
+}
 
 fn placed(assignment: Assignment) -> (Text, Int, Bool) {
   (assignment.arm, assignment.stage, assignment.is_after_override)
 }
 
-fn checkout_plan(old_share: Int = 990_000) -> Plan {
-  arms = [Arm { name: "old", share: old_share }, Arm { name: "new", share: 1_000_000 - old_share }]
-  Plan.new("checkout", arms, 0.001)
-}
-
 fn ramped_checkout(rule: Rule = :pooled) -> Monitor {
-  var monitor = monitor_under(rule, checkout_plan())
+  var monitor = monitor_under(rule, checkout_plan(990_000))
   monitor.ramp([500_000, 500_000])
   _ = monitor.check_stages([[104_940, 1_060], [5_040, 4_960]])
   monitor
@@ -30,7 +25,7 @@ fn alarmed_checkout(rule: Rule = :pooled) -> Monitor {
 }
 
 test "a ramp opens a stage, while the earlier one's logs still arrive" {
-  var monitor = Monitor.new(checkout_plan())
+  var monitor = Monitor.new(checkout_plan(990_000))
   expect monitor.check([99_000, 1_000]) == :watching and monitor.p_value == 1.0
   expect placed(monitor.assign("ann")) == ("old", 0, false)
   expect placed(monitor.assign("bo")) == ("old", 0, false)
@@ -181,24 +176,22 @@ test "a restart keeps the stages, the alarm and each user's arm, but not the ove
   monitor.ramp([990_000, 10_000])
   expect json.encode(monitor.checkpoint()) == saved
 
-  checkpoint = json.decode<Checkpoint>(saved)
-  var restored = Monitor.restore(checkout_plan(), checkpoint)
-  expect restored.status() == :alarmed and restored.stage() == 2
-  expect restored.p_value == monitor.p_value
-  expect restored.worst_counts_by_stage == [[104_940, 1_060], [10_400, 9_600], [0, 0]]
+  var after = restored(monitor.plan, saved)
+  expect after.status() == :alarmed and after.stage() == 2
+  expect after.p_value == monitor.p_value
+  expect after.worst_counts_by_stage == [[104_940, 1_060], [10_400, 9_600], [0, 0]]
 
-  restored.override_alarm("a crawler")
-  expect placed(restored.assign_bucket(505_000)) == ("new", 2, true)
-  expect placed(restored.assign_bucket(995_000)) == ("old", 2, true)
-  expect_unchanged(restored, monitor)
-  expect Monitor.restore(checkout_plan(500_000), checkpoint) fails WrongPlan.other_arms
+  after.override_alarm("a crawler")
+  expect placed(after.assign_bucket(505_000)) == ("new", 2, true)
+  expect placed(after.assign_bucket(995_000)) == ("old", 2, true)
+  expect_unchanged(after, monitor)
+  expect restored(checkout_plan(500_000), saved) fails WrongPlan.other_arms
 }
 
 test "a checkpoint from before there were stages is read as stage 0, and goes on pooled" {
   saved = `{"name":"e","arms":[{"name":"a","share":500000},{"name":"b","share":500000}],`
     + `"false_alarm_rate":0.001,"worst_counts":[5170,4830],"counts":[5170,4830]}`
-  arms = [Arm { name: "a", share: 500_000 }, Arm { name: "b", share: 500_000 }]
-  var monitor = Monitor.restore(Plan.new("e", arms, 0.001), json.decode<Checkpoint>(saved))
+  var monitor = restored(plan_e(), saved)
   expect monitor.stage() == 0 and has_six_figures(monitor.p_value, 0.0173063)
 
   monitor.ramp([800_000, 200_000])
@@ -225,14 +218,13 @@ test "a checkpoint with shares or counts that would have been refused is refused
     (`_counts":[],`, `_counts":[1,1],`, "expected a row of counts for each of 3 stages, but got 4"),
   )
 
-  saved = saved_under(each(Rule.all), saved_in_stage_2)
-  checkpoint = json.decode<Checkpoint>(saved.replace(good, bad))
-  expect Monitor.restore(checkout_plan(), checkpoint) fails error and "{error}" == reason
+  saved = saved_under(each(Rule.all), saved_in_stage_2).replace(good, bad)
+  expect restored(checkout_plan(990_000), saved) fails error and "{error}" == reason
 }
 
 // This is how a version from before ramps reads it, since a reader skips fields that it doesn't
 // know.
 test "a ramped checkpoint that has lost its stages is refused" {
   checkpoint = Checkpoint { ..json.decode<Checkpoint>(saved_in_stage_2), stages: none }
-  expect Monitor.restore(checkout_plan(), checkpoint) fails CheckError.wrong_size(_)
+  expect Monitor.restore(checkout_plan(990_000), checkpoint) fails CheckError.wrong_size(_)
 }

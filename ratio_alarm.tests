@@ -1,7 +1,5 @@
 import json
-import ./helpers { arms_of, is_close, plan_of }
-
-fn even_split(rate: F64 = 0.001) -> Monitor { Monitor.new(plan_of([500_000, 500_000], rate)) }
+import ./helpers { arms_of, even_split, is_close, plan_of, restarted, restored }
 
 test "ordinary noise raises no alarm" {
   var monitor = even_split()
@@ -163,10 +161,10 @@ test "an alarm survives a restart, even if the counts have evened out since" {
     == `{"name":"test","arms":[{"name":"0","share":500000},{"name":"1","share":500000}],`
       + `"false_alarm_rate":0.001,"worst_counts":[5300,4700],"counts":[5300,5300]}`
 
-  var restored = Monitor.restore(monitor.plan, json.decode<Checkpoint>(saved))
-  expect restored.p_value == monitor.p_value
-  expect restored.assign("ann") fails Halted {}
-  expect restored.check([5_300, 5_299]) fails :count_shrank(_)
+  var after = restored(monitor.plan, saved)
+  expect after.p_value == monitor.p_value
+  expect after.assign("ann") fails Halted {}
+  expect after.check([5_300, 5_299]) fails :count_shrank(_)
 }
 
 test "a monitor on the very edge of an alarm is on the same side of it after a restart" {
@@ -177,8 +175,7 @@ test "a monitor on the very edge of an alarm is on the same side of it after a r
 
   var monitor = even_split(rate)
   _ = monitor.check([5_200, 4_800])
-  saved = json.encode(monitor.checkpoint())
-  expect Monitor.restore(monitor.plan, json.decode<Checkpoint>(saved)).status() == status
+  expect restarted(monitor).status() == status
 }
 
 test "an override has to be made again after a restart" {
@@ -186,10 +183,10 @@ test "an override has to be made again after a restart" {
   _ = monitor.check([6_000, 5_000])
   monitor.override_alarm("a crawler")
 
-  var restored = Monitor.restore(monitor.plan, monitor.checkpoint())
-  expect restored.assign("ann") fails Halted {}
-  restored.override_alarm("a crawler")
-  expect restored.assign("ann").is_after_override
+  var after = Monitor.restore(monitor.plan, monitor.checkpoint())
+  expect after.assign("ann") fails Halted {}
+  after.override_alarm("a crawler")
+  expect after.assign("ann").is_after_override
 }
 
 test "a checkpoint that no run of this plan could have made is rejected" {

@@ -1,10 +1,7 @@
 // Whole runs of a Monitor, by one caller and by several at once.
 import cores
-import json
-import ./helpers { arms_of, monitor_under, plan_of }
-import ./ratio_alarm {
-  Assignment, Bucket, CheckError, Checkpoint, Halted, Monitor, Plan, Rule, Status,
-}
+import ./helpers { checkout_plan, even_split, monitor_under, plan_of, restarted }
+import ./ratio_alarm { Assignment, Bucket, CheckError, Checkpoint, Halted, Monitor, Rule, Status }
 
 // Each arm's count moves by one of these, so a few checks can shrink it or raise the alarm.
 type Move = Int where -3 <= it <= 150
@@ -165,7 +162,7 @@ test "a Monitor that ramps and undoes agrees with a plain model" (
       }
       :override_alarm => { expect monitor.override_alarm("a crawler") fails _ }
       :restart => {
-        monitor = Monitor.restore(plan, json.decode<Checkpoint>(json.encode(monitor.checkpoint())))
+        monitor = restarted(monitor)
         if status == :overridden { status = :alarmed }
       }
     }
@@ -205,7 +202,7 @@ fn send_counts(counts: [Int]) -> Outcome {
 
 test "checks that race with each other and with assignments can't lose the alarm" {
   simulate(only: [], () => {
-    with Experiment = Monitor.new(plan_of([500_000, 500_000])) {
+    with Experiment = even_split() {
       outcomes = cores.map([0, 1, 2], caller => match caller {
         0 => (send_counts([6_000, 5_000]), assign_user())
         1 => (send_counts([5_000, 5_000]), assign_user())
@@ -232,7 +229,7 @@ fn is_ann_placed_by_her_stage() -> Bool {
 }
 
 test "of a ramp and an alarming check that race, just one is accepted" {
-  plan = Plan.new("checkout", arms_of([500_000, 500_000]), 0.001)
+  plan = checkout_plan(500_000)
   simulate(only: [], () => {
     with Experiment = Monitor.new(plan) {
       outcomes = cores.map([0, 1, 2], caller => match caller {
@@ -263,7 +260,7 @@ fn is_ann_back_with_her_stage() -> Bool {
 }
 
 test "of two undos of one ramp and an alarming check that race, just one is accepted" {
-  plan = Plan.new("checkout", arms_of([500_000, 500_000]), 0.001)
+  plan = checkout_plan(500_000)
   simulate(only: [], () => {
     with Experiment = Monitor.new(plan) {
       expect ramp_up()

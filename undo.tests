@@ -1,19 +1,16 @@
 // Experiments whose ramps are undone.
 import json
-import ./helpers { monitor_under, plan_of, saved_under }
-import ./ratio_alarm { Arm, CheckError, Checkpoint, Halted, Monitor, Plan, Rule, UndoError }
-
-fn checkout() -> Monitor {
-  arms = [Arm { name: "old", share: 900_000 }, Arm { name: "new", share: 100_000 }]
-  Monitor.new(Plan.new("checkout", arms, 0.001))
+import ./helpers {
+  checkout_plan, edges_of, even_split, monitor_under, plan_of, restarted, restored, saved_under,
 }
+import ./ratio_alarm { CheckError, Halted, Monitor, Rule, UndoError }
 
 fn oz_and_gus(monitor: Monitor) -> (Text, Text) {
   (monitor.assign("oz").arm, monitor.assign("gus").arm)
 }
 
 test "an undo gives back the old users, where ramping back gives only the old shares" {
-  var undone = checkout(), ramped_back = checkout()
+  var undone = Monitor.new(checkout_plan(900_000)), ramped_back = Monitor.new(undone.plan)
   expect oz_and_gus(undone) == ("new", "old")
   undone.ramp([500_000, 500_000])
   expect oz_and_gus(undone) == ("new", "new")
@@ -27,15 +24,8 @@ test "an undo gives back the old users, where ramping back gives only the old sh
   expect oz_and_gus(ramped_back) == ("old", "new")
 }
 
-// Lists each bucket whose arm isn't that of the one before, along with its arm.
-fn edges_of(monitor: Monitor) -> List<(Int, Int)> {
-  var edges: List<(Int, Int)> = [(0, monitor.assign_bucket(0).position)]
-  for bucket in 1..1_000_000 {
-    arm = monitor.assign_bucket(bucket).position
-    if arm != edges[edges.size - 1].1 { edges.push((bucket, arm)) }
-  }
-
-  edges
+fn assigned_edges(monitor: Monitor) -> List<(Int, Int)> {
+  edges_of(bucket => monitor.assign_bucket(bucket).position)
 }
 
 fn after_two_ramps_and_an_undo() -> Monitor {
@@ -47,9 +37,9 @@ fn after_two_ramps_and_an_undo() -> Monitor {
 }
 
 fn expect_to_unwind_from_first_ramp(edit monitor: Monitor) {
-  expect edges_of(monitor) == [(0, 0), (400_000, 1), (600_000, 2), (800_000, 1), (900_000, 2)]
+  expect assigned_edges(monitor) == [(0, 0), (400_000, 1), (600_000, 2), (800_000, 1), (900_000, 2)]
   monitor.undo_ramp()
-  expect edges_of(monitor) == [(0, 0), (800_000, 1), (900_000, 2)]
+  expect assigned_edges(monitor) == [(0, 0), (800_000, 1), (900_000, 2)]
   expect monitor.undo_ramp() fails :no_ramp_left
 }
 
@@ -61,15 +51,15 @@ test "each undo goes one ramp further back, as far as the plan" {
 test "a ramp after an undo starts from where that left the buckets, and can be undone" {
   var monitor = after_two_ramps_and_an_undo()
   monitor.ramp([600_000, 200_000, 200_000])
-  expect edges_of(monitor) == [(0, 0), (400_000, 1), (600_000, 2), (800_000, 0)]
+  expect assigned_edges(monitor) == [(0, 0), (400_000, 1), (600_000, 2), (800_000, 0)]
   monitor.undo_ramp()
   expect_to_unwind_from_first_ramp(edit monitor)
 }
 
 test "a ramp to the same shares counts as one, and a refused ramp doesn't" {
-  var monitor = checkout()
+  var monitor = Monitor.new(checkout_plan(900_000))
   expect monitor.undo_ramp() fails :no_ramp_left
-  expect monitor.stage() == 0 and monitor.checkpoint() == checkout().checkpoint()
+  expect monitor.stage() == 0 and monitor.checkpoint() == Monitor.new(monitor.plan).checkpoint()
 
   monitor.ramp([500_000, 500_000])
   monitor.ramp([500_000, 500_000])
@@ -87,7 +77,7 @@ fn tagged_arm(monitor: Monitor) -> Int {
 }
 
 test "an alarm refuses an undo until it's overridden, and assignments then stay tagged" {
-  var monitor = Monitor.new(plan_of([500_000, 500_000]))
+  var monitor = even_split()
   monitor.ramp([800_000, 200_000])
   expect monitor.check_stages([[5_300, 4_700], [0, 0]]) == :alarmed
   before = monitor.checkpoint()
@@ -102,7 +92,7 @@ test "an alarm refuses an undo until it's overridden, and assignments then stay 
 }
 
 test "a refused undo says why, and having no ramp left comes before the alarm" {
-  var monitor = Monitor.new(plan_of([500_000, 500_000]))
+  var monitor = even_split()
   expect monitor.check([5_300, 4_700]) == :alarmed
   expect monitor.undo_ramp() fails :no_ramp_left
   expect UndoError.all.map(error => "{error}") == [
@@ -132,15 +122,11 @@ test "an undo opens a stage, and the undone one keeps its evidence and its late 
   expect monitor.check_stages([[0, 0], [5_171, 4_831], [8_140, 1_860]]) == :alarmed
 }
 
-fn restarted(monitor: Monitor) -> Monitor {
-  Monitor.restore(monitor.plan, json.decode<Checkpoint>(json.encode(monitor.checkpoint())))
-}
-
 test "a restart keeps each user's arm after an undo, and the ramps that are left to undo" {
   var monitor = restarted(after_two_ramps_and_an_undo())
   monitor.ramp([600_000, 200_000, 200_000])
   monitor = restarted(monitor)
-  expect edges_of(monitor) == [(0, 0), (400_000, 1), (600_000, 2), (800_000, 0)]
+  expect assigned_edges(monitor) == [(0, 0), (400_000, 1), (600_000, 2), (800_000, 0)]
   monitor.undo_ramp()
   expect_to_unwind_from_first_ramp(edit monitor)
 
@@ -158,28 +144,24 @@ const saved_after_undo = saved_plan
   + saved_rows
   + `,"changes":[{"ramp":[500000,500000]},"undo"]}}`
 
-fn restore_checkout(saved: Str) -> Monitor {
-  Monitor.restore(checkout().plan, json.decode<Checkpoint>(saved))
-}
-
 test "a restart keeps an alarm that an undone stage raised" {
   rule = each(Rule.all)
   saved = saved_under(rule, saved_after_undo)
-  var monitor = monitor_under(rule, checkout().plan)
+  var monitor = monitor_under(rule, checkout_plan(900_000))
   monitor.ramp([500_000, 500_000])
   monitor.undo_ramp()
   expect monitor.check_stages([[0, 0], [5_300, 4_700], [0, 0]]) == :alarmed
   expect json.encode(monitor.checkpoint()) == saved
 
-  var restored = restore_checkout(saved)
-  expect restored.status() == :alarmed and restored.p_value == monitor.p_value
-  restored.override_alarm("a crawler")
-  expect oz_and_gus(restored) == ("new", "old")
+  var after = restored(checkout_plan(900_000), saved)
+  expect after.status() == :alarmed and after.p_value == monitor.p_value
+  after.override_alarm("a crawler")
+  expect oz_and_gus(after) == ("new", "old")
 }
 
 test "the ramps of a checkpoint from before there were undos can be undone" {
   saved = saved_plan + `"stages":{"ramps":[[500000,500000],[900000,100000]],` + saved_rows + `}}`
-  var monitor = restore_checkout(saved)
+  var monitor = restored(checkout_plan(900_000), saved)
   expect json.encode(monitor.checkpoint()) == saved
   monitor.override_alarm("a crawler")
   expect oz_and_gus(monitor) == ("old", "new")
@@ -203,13 +185,13 @@ test "a checkpoint with a ramp or an undo that would have been refused is refuse
     (`"counts":[],`, `"counts":[1,1],`, "expected a row of counts for each of 3 stages, but got 4"),
   )
 
-  saved = saved_under(each(Rule.all), saved_after_undo)
-  expect restore_checkout(saved.replace(good, bad)) fails error and "{error}" == reason
+  saved = saved_under(each(Rule.all), saved_after_undo).replace(good, bad)
+  expect restored(checkout_plan(900_000), saved) fails error and "{error}" == reason
 }
 
 // This is how a version from before undos reads it, since a reader skips fields that it doesn't
 // know.
 test "a checkpoint that has lost its undos is refused" {
   saved = saved_after_undo.replace(`"changes"`, `"unknown"`)
-  expect restore_checkout(saved) fails CheckError.wrong_rows(_)
+  expect restored(checkout_plan(900_000), saved) fails CheckError.wrong_rows(_)
 }

@@ -1,17 +1,14 @@
 // What to do when true checks keep being rejected.
 import json
-import ./helpers { monitor_under, plan_of }
-import ./ratio_alarm { Checkpoint, Monitor, Rule }
+import ./helpers { even_split, monitor_under, plan_of, restored }
+import ./ratio_alarm { Monitor, Rule }
 
 fn after_way_back(monitor: Monitor) -> Monitor {
-  Monitor.restore(
-    monitor.plan,
-    json.decode<Checkpoint>(json.encode(monitor.checkpoint().rewound())),
-  )
+  restored(monitor.plan, json.encode(monitor.checkpoint().rewound()))
 }
 
 test "after a check that was too high, the way back lets the true counts raise the alarm" {
-  var monitor = Monitor.new(plan_of([500_000, 500_000]))
+  var monitor = even_split()
   _ = monitor.check([5_000, 5_000])
   _ = monitor.check([50_000, 50_000])
   before = monitor.checkpoint()
@@ -23,7 +20,7 @@ test "after a check that was too high, the way back lets the true counts raise t
 }
 
 test "the way back keeps an alarm, whether a true check raised it or the mistaken one" {
-  var monitor = Monitor.new(plan_of([500_000, 500_000]))
+  var monitor = even_split()
   (first, mistaken) = each(([5_300, 4_700], [50_000, 50_000]), ([5_100, 4_900], [51_000, 49_000]))
   _ = monitor.check(first)
   expect monitor.check(mistaken) == :alarmed
@@ -31,7 +28,7 @@ test "the way back keeps an alarm, whether a true check raised it or the mistake
 }
 
 test "a checker that missed a ramp or an undo is heard again once it has a row for every stage" {
-  var monitor = Monitor.new(plan_of([500_000, 500_000]))
+  var monitor = even_split()
   monitor.ramp([300_000, 700_000])
   var rows: List<List<Int>> = [[5_000, 5_000], [6_000, 4_000]]
   if each(false, true) { monitor.undo_ramp() } else { monitor.ramp([100_000, 900_000]) }
@@ -43,7 +40,7 @@ test "a checker that missed a ramp or an undo is heard again once it has a row f
 }
 
 test "a monitor that missed a ramp takes the checker's rows once it's sent that ramp" {
-  var monitor = Monitor.new(plan_of([500_000, 500_000]))
+  var monitor = even_split()
   rows: List<List<Int>> = [[5_000, 5_000], [6_000, 4_000]]
   expect monitor.check_stages(rows) fails :wrong_rows(size) and size.stages == 1
 

@@ -1,11 +1,9 @@
 // Runs the largest plan that there can be, which has a million arms with one part each. The
 // p-values are from the textbook formula, worked to 80 digits by Python's mpmath.
-import json
-import ratio_alarm { Arm, Checkpoint, Monitor, Plan }
+import ratio_alarm { Arm, Monitor, Plan }
+import ./programs { Failed, restarted }
 
 const arms = 1_000_000
-
-data Failed { what: Text }
 
 fn main() {
   plan = Plan.new("largest", List.filled_by(arms, at => Arm { name: "{at}", share: 1 }), 0.001)
@@ -33,7 +31,7 @@ fn expect_largest_ramp() {
   status = monitor.check_stages(monitor.shares_by_stage.map(row => row.map(share => share * 1_000)))
   if status != :watching { fail Failed { what: "a sound ramp was {status}" } }
 
-  restored = Monitor.restore(plan, json.decode<Checkpoint>(json.encode(monitor.checkpoint())))
+  restored = restarted(monitor)
   for bucket in 0..1_000_000 {
     is_freed = bucket < half and bucket % 2 == 1
     position = restored.assign_bucket(bucket).position
@@ -43,7 +41,7 @@ fn expect_largest_ramp() {
   }
 
   monitor.undo_ramp()
-  undone = Monitor.restore(plan, json.decode<Checkpoint>(json.encode(monitor.checkpoint())))
+  undone = restarted(monitor)
   for bucket in 0..1_000_000 {
     position = undone.assign_bucket(bucket).position
     if position != bucket / 2 {
@@ -60,8 +58,7 @@ fn expect_alarm(plan: Plan, counts: [Int], reference: F64) {
   }
 
   _ = monitor.check(counts)
-  saved = json.encode(monitor.checkpoint())
-  restored = Monitor.restore(plan, json.decode<Checkpoint>(saved))
+  restored = restarted(monitor)
   if restored.status() != :alarmed or (restored.p_value / reference - 1.0).abs() > 1e-8 {
     fail Failed { what: "{restored.status()} at a p-value of {restored.p_value}, not {reference}" }
   }

@@ -1,12 +1,10 @@
 // Ramps ten arms 1,000 times to drawn shares. With a check of every stage, a restart and 100,000
 // assignments, that has to take under 10 seconds. So do the ramps together with undoing them all.
-import json
 import random
-import ratio_alarm { Arm, Checkpoint, Monitor, Plan }
+import ratio_alarm { Arm, Monitor, Plan }
+import ./programs { Failed, restarted }
 
 const arms = 10
-
-data Failed { what: Text }
 
 fn main() {
   plan = Plan.new("ramps", List.filled_by(arms, at => Arm { name: "{at}", share: 100_000 }), 0.001)
@@ -16,7 +14,7 @@ fn main() {
   for _ in 0..1_000 { monitor.ramp(draw_shares(edit rng)) }
   ramps_took = Clock.monotonic() - started
   status = monitor.check_stages(monitor.shares_by_stage.map(row => row.map(share => share / 10)))
-  restored = Monitor.restore(plan, json.decode<Checkpoint>(json.encode(monitor.checkpoint())))
+  restored = restarted(monitor)
   for id in 0..100_000 {
     if restored.assign("{id}").stage != 1_000 { fail Failed { what: "user {id}'s stage is wrong" } }
   }
@@ -50,8 +48,7 @@ fn expect_all_undone(edit monitor: Monitor, ramps_took: Duration) {
   Console.print("the ramps and the undos took {took}")
   if took >= 10s { fail Failed { what: "the ramps and the undos took {took}" } }
 
-  saved = json.encode(monitor.checkpoint())
-  restored = Monitor.restore(monitor.plan, json.decode<Checkpoint>(saved))
+  restored = restarted(monitor)
   for bucket in 0..1_000_000 {
     positions = (monitor.assign_bucket(bucket).position, restored.assign_bucket(bucket).position)
     if positions != (bucket / 100_000, bucket / 100_000) {

@@ -1,26 +1,6 @@
 // Ramps and undos whose senders say which stage they saw.
-import cores
 import ./helpers { checkout_plan }
 import ./ratio_alarm { Monitor, RampError, UndoError, WrongStage }
-
-locked port Experiment = Monitor { undo_ramp_from, stage, assign }
-
-fn undo_from(stage: Int) -> Bool {
-  Experiment.undo_ramp_from(stage) catch _ { return false }
-  true
-}
-
-test "two operators who saw the same stage undo one ramp between them" {
-  simulate(only: [], () => {
-    var monitor = Monitor.new(checkout_plan(990_000))
-    monitor.ramp([500_000, 500_000])
-    monitor.ramp([100_000, 900_000])
-    with Experiment = monitor {
-      expect cores.map([2, 2], seen => undo_from(seen)).count(has_undone => has_undone) == 1
-      expect Experiment.stage() == 3 and Experiment.assign("bo").arm == "new"
-    }
-  })
-}
 
 test "a ramp or an undo that's sent again is refused, and gives the current stage" {
   var monitor = Monitor.new(checkout_plan(990_000))

@@ -43,12 +43,6 @@ pub fn monitor_under(rule: Rule, plan: Plan) -> Monitor {
   Monitor.restore(plan, Checkpoint { ..monitor.checkpoint(), worst_counts: [], counts: [], stages })
 }
 
-// Takes a checkpoint's JSON under the product rule, and returns it as this rule would have saved
-// it.
-pub fn saved_under(rule: Rule, saved: Str) -> Text {
-  saved.replace(`"stages"`, if rule == :pooled { `"pooled_stages"` } else { `"stages"` })
-}
-
 pub const most_arms = 40
 
 // Generated weights for a plan's arms, of which some may be far smaller than others.

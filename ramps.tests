@@ -1,13 +1,8 @@
 // Experiments whose shares change as they run.
-import json
-import ./helpers {
-  checkout_plan, has_six_figures, monitor_under, plan_e, plan_of, restored, saved_under,
-}
-import ./ratio_alarm {
-  Assignment, CheckError, Checkpoint, Halted, Monitor, RampError, Rule, WrongPlan,
-}
+import ./helpers { checkout_plan, has_six_figures, monitor_under, plan_of }
+import ./ratio_alarm { Assignment, CheckError, Halted, Monitor, RampError, Rule }
 
-fn placed(assignment: Assignment) -> (Text, Int, Bool) {
+pub fn placed(assignment: Assignment) -> (Text, Int, Bool) {
   (assignment.arm, assignment.stage, assignment.is_after_override)
 }
 
@@ -18,7 +13,7 @@ fn ramped_checkout(rule: Rule = :pooled) -> Monitor {
   monitor
 }
 
-fn alarmed_checkout(rule: Rule = :pooled) -> Monitor {
+pub fn alarmed_checkout(rule: Rule = :pooled) -> Monitor {
   var monitor = ramped_checkout(rule)
   _ = monitor.check_stages([[104_940, 1_060], [10_400, 9_600]])
   monitor
@@ -43,7 +38,7 @@ test "a ramp opens a stage, while the earlier one's logs still arrive" {
   expect monitor.p_value == 1.0 and monitor.counts == [109_980, 6_020]
 }
 
-fn expect_unchanged(monitor: Monitor, before: Monitor) {
+pub fn expect_unchanged(monitor: Monitor, before: Monitor) {
   expect monitor.shares_by_stage == before.shares_by_stage
   expect monitor.counts_by_stage == before.counts_by_stage and monitor.counts == before.counts
   expect monitor.worst_counts_by_stage == before.worst_counts_by_stage
@@ -160,71 +155,4 @@ test "the p-value is right when neither stage's factor fits a float" {
   expect monitor.check_stages(rows) == :watching and monitor.p_value == 1.0
   rows[1][0] = 1_240
   expect monitor.check_stages(rows) == :alarmed and has_six_figures(monitor.p_value, p_value)
-}
-
-const saved_in_stage_2 = `{"name":"checkout","arms":[{"name":"old","share":990000},`
-  + `{"name":"new","share":10000}],"false_alarm_rate":0.001,"worst_counts":[],"counts":[],`
-  + `"stages":{"ramps":[[500000,500000],[990000,10000]],`
-  + `"worst_counts":[[104940,1060],[10400,9600],[0,0]],`
-  + `"counts":[[104940,1060],[10400,9600],[0,0]]}}`
-
-test "a restart keeps the stages, the alarm and each user's arm, but not the override" {
-  rule = each(Rule.all)
-  saved = saved_under(rule, saved_in_stage_2)
-  var monitor = alarmed_checkout(rule)
-  monitor.override_alarm("a crawler")
-  monitor.ramp([990_000, 10_000])
-  expect json.encode(monitor.checkpoint()) == saved
-
-  var after = restored(monitor.plan, saved)
-  expect after.status() == :alarmed and after.stage() == 2
-  expect after.p_value == monitor.p_value
-  expect after.worst_counts_by_stage == [[104_940, 1_060], [10_400, 9_600], [0, 0]]
-
-  after.override_alarm("a crawler")
-  expect placed(after.assign_bucket(505_000)) == ("new", 2, true)
-  expect placed(after.assign_bucket(995_000)) == ("old", 2, true)
-  expect_unchanged(after, monitor)
-  expect restored(checkout_plan(500_000), saved) fails WrongPlan.other_arms
-}
-
-test "a checkpoint from before there were stages is read as stage 0, and goes on pooled" {
-  saved = `{"name":"e","arms":[{"name":"a","share":500000},{"name":"b","share":500000}],`
-    + `"false_alarm_rate":0.001,"worst_counts":[5170,4830],"counts":[5170,4830]}`
-  var monitor = restored(plan_e(), saved)
-  expect monitor.stage() == 0 and has_six_figures(monitor.p_value, 0.0173063)
-
-  monitor.ramp([800_000, 200_000])
-  expect monitor.check_stages([[5_170, 4_830], [8_140, 1_860]]) == :alarmed
-  expect has_six_figures(monitor.p_value, 0.000193419)
-}
-
-test "a checkpoint with shares or counts that would have been refused is refused" {
-  (good, bad, reason) = each(
-    ("[990000,10000]]", "[1000000,0]]", "arm new needs a positive share, not 0"),
-    ("[[500000,500000]", "[[500000,499999]", "the shares add up to 999999 parts, not 1000000"),
-    ("[[500000,500000]", "[[1000000]", "expected a share for each of 2 arms, but got 1"),
-    (",[990000,10000]]", "]", "expected a row of counts for each of 2 stages, but got 3"),
-    (",[0,0]]}", "]}", "expected a row of counts for each of 3 stages, but got 2"),
-    ("[0,0]],", "[0]],", "in stage 2, expected a count for each of 2 arms, but got 1"),
-    ("[0,0]],", "[0,-1]],", "in stage 2, arm new's count fell from 0 to -1"),
-    ("[0,0]],", "[1,0]],", "in stage 2, arm old's count fell from 1 to 0"),
-    (
-      "[0,0]]}",
-      "[0,9223372036854775807]]}",
-      "arm new's total over the stages is above 9223372036854775807",
-    ),
-    (`"counts":[],`, `"counts":[1,1],`, "expected a row of counts for each of 3 stages, but got 4"),
-    (`_counts":[],`, `_counts":[1,1],`, "expected a row of counts for each of 3 stages, but got 4"),
-  )
-
-  saved = saved_under(each(Rule.all), saved_in_stage_2).replace(good, bad)
-  expect restored(checkout_plan(990_000), saved) fails error and "{error}" == reason
-}
-
-// This is how a version from before ramps reads it, since a reader skips fields that it doesn't
-// know.
-test "a ramped checkpoint that has lost its stages is refused" {
-  checkpoint = Checkpoint { ..json.decode<Checkpoint>(saved_in_stage_2), stages: none }
-  expect Monitor.restore(checkout_plan(990_000), checkpoint) fails CheckError.wrong_size(_)
 }

@@ -1,5 +1,4 @@
-import json
-import ./helpers { arms_of, even_split, is_close, plan_of, restarted, restored }
+import ./helpers { even_split, is_close, plan_of }
 
 test "ordinary noise raises no alarm" {
   var monitor = even_split()
@@ -150,78 +149,4 @@ test "a second override doesn't replace the first one's reason" {
 test "a refused override says why" {
   expect OverrideError.all.map(error => "{error}")
     == ["there is no alarm to override", "the alarm has already been overridden"]
-}
-
-test "an alarm survives a restart, even if the counts have evened out since" {
-  var monitor = even_split()
-  _ = monitor.check([5_300, 4_700])
-  _ = monitor.check([5_300, 5_300])
-  saved = json.encode(monitor.checkpoint())
-  expect saved
-    == `{"name":"test","arms":[{"name":"0","share":500000},{"name":"1","share":500000}],`
-      + `"false_alarm_rate":0.001,"worst_counts":[5300,4700],"counts":[5300,5300]}`
-
-  var after = restored(monitor.plan, saved)
-  expect after.p_value == monitor.p_value
-  expect after.assign("ann") fails Halted {}
-  expect after.check([5_300, 5_299]) fails :count_shrank(_)
-}
-
-test "a monitor on the very edge of an alarm is on the same side of it after a restart" {
-  var probe = even_split()
-  _ = probe.check([5_200, 4_800])
-  (rate, status) =
-    each((probe.p_value, Status.watching), (probe.p_value.nextafter(1.0), Status.alarmed))
-
-  var monitor = even_split(rate)
-  _ = monitor.check([5_200, 4_800])
-  expect restarted(monitor).status() == status
-}
-
-test "an override has to be made again after a restart" {
-  var monitor = even_split()
-  _ = monitor.check([6_000, 5_000])
-  monitor.override_alarm("a crawler")
-
-  var after = Monitor.restore(monitor.plan, monitor.checkpoint())
-  expect after.assign("ann") fails Halted {}
-  after.override_alarm("a crawler")
-  expect after.assign("ann").is_after_override
-}
-
-test "a checkpoint that no run of this plan could have made is rejected" {
-  monitor = even_split()
-  too_few = Checkpoint { ..monitor.checkpoint(), worst_counts: [1], counts: [1] }
-  shrunk = Checkpoint { ..monitor.checkpoint(), worst_counts: [9, 1], counts: [8, 8] }
-  expect Monitor.restore(monitor.plan, too_few) fails CheckError.wrong_size(_)
-  expect Monitor.restore(monitor.plan, shrunk) fails CheckError.count_shrank(_)
-}
-
-test "a checkpoint is refused under any plan but its own, with or without an alarm" {
-  var monitor = even_split()
-  _ = monitor.check(each([5_300, 4_700], [5_150, 4_850]))
-  arms = monitor.plan.arms
-  (plan, difference) = each(
-    (Plan.new("test", arms, 1e-9), WrongPlan.other_rate),
-    (Plan.new("test", arms, 0.5), WrongPlan.other_rate),
-    (Plan.new("test", arms, 0.001.nextafter(0.0)), WrongPlan.other_rate),
-    (Plan.new("test", arms_of([530_000, 470_000]), 0.001), WrongPlan.other_arms),
-    (Plan.new("test", arms_of([500_000, 250_000, 250_000]), 0.001), WrongPlan.other_arms),
-    (Plan.new("test", arms.reversed(), 0.001), WrongPlan.other_arms),
-    (Plan.new("search", arms, 0.001), WrongPlan.other_name),
-  )
-
-  expect Monitor.restore(plan, monitor.checkpoint()) fails WrongPlan(found) and found == difference
-}
-
-test "a checkpoint that doesn't name its plan can't be read" {
-  expect json.decode<Checkpoint>(`{"worst_counts":[5300,4700],"counts":[5300,4700]}`) fails _
-}
-
-test "a refused plan says what differs" {
-  expect WrongPlan.all.map(difference => "{difference}") == [
-    "the checkpoint is another experiment's",
-    "the checkpoint was saved with other arms or shares",
-    "the checkpoint was saved with another false-alarm rate",
-  ]
 }

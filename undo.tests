@@ -1,11 +1,8 @@
 // Experiments whose ramps are undone.
-import json
-import ./helpers {
-  checkout_plan, edges_of, even_split, monitor_under, plan_of, restarted, restored, saved_under,
-}
-import ./ratio_alarm { CheckError, Halted, Monitor, Rule, UndoError }
+import ./helpers { checkout_plan, edges_of, even_split, plan_of }
+import ./ratio_alarm { CheckError, Halted, Monitor, UndoError }
 
-fn oz_and_gus(monitor: Monitor) -> (Text, Text) {
+pub fn oz_and_gus(monitor: Monitor) -> (Text, Text) {
   (monitor.assign("oz").arm, monitor.assign("gus").arm)
 }
 
@@ -24,11 +21,11 @@ test "an undo gives back the old users, where ramping back gives only the old sh
   expect oz_and_gus(ramped_back) == ("old", "new")
 }
 
-fn assigned_edges(monitor: Monitor) -> List<(Int, Int)> {
+pub fn assigned_edges(monitor: Monitor) -> List<(Int, Int)> {
   edges_of(bucket => monitor.assign_bucket(bucket).position)
 }
 
-fn after_two_ramps_and_an_undo() -> Monitor {
+pub fn after_two_ramps_and_an_undo() -> Monitor {
   var monitor = Monitor.new(plan_of([800_000, 100_000, 100_000]))
   monitor.ramp([400_000, 300_000, 300_000])
   monitor.ramp([500_000, 150_000, 350_000])
@@ -36,7 +33,7 @@ fn after_two_ramps_and_an_undo() -> Monitor {
   monitor
 }
 
-fn expect_to_unwind_from_first_ramp(edit monitor: Monitor) {
+pub fn expect_to_unwind_from_first_ramp(edit monitor: Monitor) {
   expect assigned_edges(monitor) == [(0, 0), (400_000, 1), (600_000, 2), (800_000, 1), (900_000, 2)]
   monitor.undo_ramp()
   expect assigned_edges(monitor) == [(0, 0), (800_000, 1), (900_000, 2)]
@@ -120,78 +117,4 @@ test "an undo opens a stage, and the undone one keeps its evidence and its late 
 
   // Neither of these stages would raise the alarm alone.
   expect monitor.check_stages([[0, 0], [5_171, 4_831], [8_140, 1_860]]) == :alarmed
-}
-
-test "a restart keeps each user's arm after an undo, and the ramps that are left to undo" {
-  var monitor = restarted(after_two_ramps_and_an_undo())
-  monitor.ramp([600_000, 200_000, 200_000])
-  monitor = restarted(monitor)
-  expect assigned_edges(monitor) == [(0, 0), (400_000, 1), (600_000, 2), (800_000, 0)]
-  monitor.undo_ramp()
-  expect_to_unwind_from_first_ramp(edit monitor)
-
-  monitor = restarted(monitor)
-  expect monitor.stage() == 6 and monitor.undo_ramp() fails :no_ramp_left
-}
-
-const saved_plan = `{"name":"checkout","arms":[{"name":"old","share":900000},`
-  + `{"name":"new","share":100000}],"false_alarm_rate":0.001,"worst_counts":[],"counts":[],`
-
-const saved_rows = `"worst_counts":[[0,0],[5300,4700],[0,0]],"counts":[[0,0],[5300,4700],[0,0]]`
-
-const saved_after_undo = saved_plan
-  + `"stages":{"ramps":[],`
-  + saved_rows
-  + `,"changes":[{"ramp":[500000,500000]},"undo"]}}`
-
-test "a restart keeps an alarm that an undone stage raised" {
-  rule = each(Rule.all)
-  saved = saved_under(rule, saved_after_undo)
-  var monitor = monitor_under(rule, checkout_plan(900_000))
-  monitor.ramp([500_000, 500_000])
-  monitor.undo_ramp()
-  expect monitor.check_stages([[0, 0], [5_300, 4_700], [0, 0]]) == :alarmed
-  expect json.encode(monitor.checkpoint()) == saved
-
-  var after = restored(checkout_plan(900_000), saved)
-  expect after.status() == :alarmed and after.p_value == monitor.p_value
-  after.override_alarm("a crawler")
-  expect oz_and_gus(after) == ("new", "old")
-}
-
-test "the ramps of a checkpoint from before there were undos can be undone" {
-  saved = saved_plan + `"stages":{"ramps":[[500000,500000],[900000,100000]],` + saved_rows + `}}`
-  var monitor = restored(checkout_plan(900_000), saved)
-  expect json.encode(monitor.checkpoint()) == saved
-  monitor.override_alarm("a crawler")
-  expect oz_and_gus(monitor) == ("old", "new")
-  monitor.undo_ramp()
-  expect oz_and_gus(monitor) == ("new", "new")
-  monitor.undo_ramp()
-  expect oz_and_gus(monitor) == ("new", "old")
-}
-
-test "a checkpoint with a ramp or an undo that would have been refused is refused" {
-  (good, bad, reason) = each(
-    (`{"ramp":[500000,500000]}`, `"undo"`, "there is no ramp left to undo"),
-    (`"undo"`, `"undo","undo"`, "there is no ramp left to undo"),
-    ("[500000,500000]", "[1000000,0]", "arm new needs a positive share, not 0"),
-    (`,"undo"`, "", "expected a row of counts for each of 2 stages, but got 3"),
-    (
-      `"ramps":[]`,
-      `"ramps":[[1,999999]]`,
-      "expected a row of counts for each of 4 stages, but got 3",
-    ),
-    (`"counts":[],`, `"counts":[1,1],`, "expected a row of counts for each of 3 stages, but got 4"),
-  )
-
-  saved = saved_under(each(Rule.all), saved_after_undo).replace(good, bad)
-  expect restored(checkout_plan(900_000), saved) fails error and "{error}" == reason
-}
-
-// This is how a version from before undos reads it, since a reader skips fields that it doesn't
-// know.
-test "a checkpoint that has lost its undos is refused" {
-  saved = saved_after_undo.replace(`"changes"`, `"unknown"`)
-  expect restored(checkout_plan(900_000), saved) fails CheckError.wrong_rows(_)
 }

@@ -10,6 +10,49 @@ import ./undo {
   after_two_ramps_and_an_undo, assigned_edges, expect_to_unwind_from_first_ramp, oz_and_gus,
 }
 
+// Where a checkpoint keeps its counts and its ramps.
+
+// The JSON of a checkpoint of "e" that has no counts of its own, and then these fields.
+fn saved_e(fields: Str) -> Text {
+  `{"name":"e","arms":[{"name":"a","share":500000},{"name":"b","share":500000}],`
+    + `"false_alarm_rate":0.001,"worst_counts":[],"counts":[],`
+    + fields
+    + `}`
+}
+
+test "after an undo, a checkpoint lists the ramps and undos in order" {
+  var monitor = Monitor.new(plan_e())
+  monitor.ramp([800_000, 200_000])
+  monitor.undo_ramp()
+  monitor.ramp([300_000, 700_000])
+  expect monitor.check_stages([[5_170, 4_830], [8_140, 1_860], [0, 0], [300, 700]]) == :alarmed
+  expect has_six_figures(monitor.p_value, 0.000318105)
+  expect json.encode(monitor.checkpoint()) == saved_e(
+    `"pooled_stages":{"ramps":[],"worst_counts":[[5170,4830],[8140,1860],[0,0],[300,700]],`
+      + `"counts":[[5170,4830],[8140,1860],[0,0],[300,700]],`
+      + `"changes":[{"ramp":[800000,200000]},"undo",{"ramp":[300000,700000]}]}`
+  )
+}
+
+test "a checkpoint's ramps come before its changes, and are saved again among them" {
+  rows = `"worst_counts":[[0,0],[0,0],[0,0]],"counts":[[0,0],[0,0],[0,0]]`
+  saved = saved_e(`"pooled_stages":{"ramps":[[800000,200000]],` + rows + `,"changes":["undo"]}`)
+  var monitor = restored(plan_e(), saved)
+  expect monitor.stage() == 2 and monitor.shares_by_stage[2] == [500_000, 500_000]
+  expect monitor.undo_ramp() fails :no_ramp_left
+  expect json.encode(monitor.checkpoint()) == saved_e(
+    `"pooled_stages":{"ramps":[],` + rows + `,"changes":[{"ramp":[800000,200000]},"undo"]}`
+  )
+}
+
+test "under the product rule, a checkpoint has stages even before a ramp" {
+  saved = saved_e(`"stages":{"ramps":[],"worst_counts":[[5170,4830]],"counts":[[5170,4830]]}`)
+  monitor = restored(plan_e(), saved)
+  expect monitor.stage() == 0 and monitor.rule == :product and monitor.status() == :watching
+  expect has_six_figures(monitor.p_value, 0.0173063)
+  expect json.encode(monitor.checkpoint()) == saved
+}
+
 // What a restart keeps.
 
 test "an alarm survives a restart, even if the counts have evened out since" {

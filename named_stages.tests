@@ -1,5 +1,6 @@
 // Ramps and undos whose senders say which stage they saw.
-import ./helpers { checkout_plan }
+import ./helpers { checkout_plan, plan_e }
+import ./ramps { placed }
 import ./ratio_alarm { Monitor, RampError, UndoError, WrongStage }
 
 test "a ramp or an undo that's sent again is refused, and gives the current stage" {
@@ -14,6 +15,17 @@ test "a ramp or an undo that's sent again is refused, and gives the current stag
 
   monitor.undo_ramp()
   expect monitor.stage() == 4 and monitor.assign("bo").arm == "old"
+}
+
+// Ann's bucket in "e" is 132,940.
+test "an overridden monitor takes a ramp and an undo that name its stage, and keeps its tag" {
+  var monitor = Monitor.new(plan_e())
+  _ = monitor.check([5_300, 4_700])
+  monitor.override_alarm("a crawler")
+  monitor.ramp_from(0, [100_000, 900_000])
+  expect placed(monitor.assign("ann")) == ("b", 1, true)
+  monitor.undo_ramp_from(1)
+  expect placed(monitor.assign("ann")) == ("a", 2, true)
 }
 
 test "the wrong stage comes before every other reason" {

@@ -22,6 +22,23 @@ test "a monitor that never ramps gives the one stage's own p-value" {
   expect has_six_figures(monitor.p_value, 6.41080e-21)
 }
 
+test "three arms' counts are pooled over stages whose shares differ" {
+  var monitor = ramped_through([
+    [200_000, 300_000, 500_000],
+    [500_000, 300_000, 200_000],
+    [100_000, 100_000, 800_000],
+  ])
+
+  rows: List<List<Int>> = [[2_000, 3_000, 4_800], [5_000, 3_000, 1_900], [1_000, 1_000, 7_600]]
+  expect monitor.check_stages(rows) == :watching and has_six_figures(monitor.p_value, 0.666463)
+}
+
+test "a ramp before any user leaves the pooled factor with the plan's prior" {
+  var monitor = ramped_through([[500_000, 500_000], [800_000, 200_000]])
+  expect monitor.check_stages([[0, 0], [8_182, 1_818]]) == :alarmed
+  expect has_six_figures(monitor.p_value, 0.000288109)
+}
+
 // The first arm's share slides from 60% to 40.2%, and it has this many extra users in each stage.
 pub fn after_sliding(extra: Int) -> Monitor {
   var monitor =

@@ -1,7 +1,7 @@
 // What to do when true checks keep being rejected.
 import json
-import ./helpers { even_split, monitor_under, plan_of, restored }
-import ./ratio_alarm { Monitor, Rule }
+import ./helpers { even_split, has_six_figures, monitor_under, plan_e, plan_of, restored }
+import ./ratio_alarm { Halted, Monitor, Rule }
 
 fn after_way_back(monitor: Monitor) -> Monitor {
   restored(monitor.plan, json.encode(monitor.checkpoint().rewound()))
@@ -25,6 +25,30 @@ test "the way back keeps an alarm, whether a true check raised it or the mistake
   _ = monitor.check(first)
   expect monitor.check(mistaken) == :alarmed
   expect after_way_back(monitor).assign("ann") fails _
+}
+
+test "the way back forgets an override, and keeps the alarm" {
+  var monitor = Monitor.new(plan_e())
+  _ = monitor.check([6_000, 5_000])
+  monitor.override_alarm("a crawler")
+  _ = monitor.check([60_000, 60_000])
+
+  var back = after_way_back(monitor)
+  expect back.status() == :alarmed and has_six_figures(back.p_value, 2.63980e-18)
+  expect back.counts == [6_000, 5_000]
+  expect back.check([6_100, 5_100]) == :alarmed
+  expect back.assign("ann") fails Halted {}
+}
+
+test "there's no way back from a mistaken check that gave the lowest p-value" {
+  var monitor = Monitor.new(plan_e())
+  _ = monitor.check([5_050, 4_950])
+  expect monitor.check([50_500, 49_500]) == :watching
+  expect has_six_figures(monitor.p_value, 0.0711605)
+
+  var back = after_way_back(monitor)
+  expect back.p_value == monitor.p_value and back.counts == [50_500, 49_500]
+  expect back.check([6_000, 5_000]) fails :count_shrank(_)
 }
 
 test "a checker that missed a ramp or an undo is heard again once it has a row for every stage" {

@@ -1,4 +1,21 @@
 // The saved form of a Monitor, which carries it over a restart.
+//
+// A checkpoint keeps its counts in just one of three places, which also tells its rule:
+//
+//   The experiment                     Its counts are in
+//   is pooled, and still in stage 0    the checkpoint's own `worst_counts` and `counts`
+//   is pooled, and has ramped          `pooled_stages`
+//   is under the product rule          `stages`
+//
+// The last two also hold the ramps. Those are in `ramps` until the first undo, and from then on
+// they're in `changes`, along with the undos.
+//
+// That's for the sake of older versions of this package, which skip a field that they don't know.
+// They then find counts or ramps missing, and refuse a checkpoint that they would have misjudged.
+// Their own checkpoints fit the same table. One from stage 0 goes on as pooled, since the rules
+// agree until the first ramp.
+//
+// `Monitor.checkpoint` writes this form, and `Checkpoint.unpacked` reads it.
 
 part of ratio_alarm
 
@@ -9,8 +26,7 @@ pub data Checkpoint {
   name: Text,
   arms: List<Arm>,
   false_alarm_rate: F64,
-  // After a ramp these are empty, and one of the fields below has the counts. So a version of this
-  // package that doesn't know that field refuses the checkpoint, and doesn't misjudge them.
+  // These are empty if one of the fields below has the counts.
   worst_counts: List<Int>,
   counts: List<Int>,
   // The stages of an experiment under the product rule, or else under the pooled rule.
@@ -23,8 +39,7 @@ pub data SavedStages {
   ramps: List<List<Int>>,
   worst_counts: List<List<Int>>,
   counts: List<List<Int>>,
-  // After an undo, `ramps` is empty and this has both the ramps and the undos. So a version of this
-  // package that can't undo refuses the checkpoint, and doesn't give users other arms.
+  // After an undo, `ramps` is empty and this has both the ramps and the undos.
   changes: List<Change>? = none,
 }
 
@@ -37,30 +52,24 @@ pub fn Monitor.checkpoint(self) -> Checkpoint {
   claim result.all_stages().counts == @counts_by_stage
     and result.all_stages().worst_counts == @worst_counts_by_stage
 
-  has_stages = @stage() > 0 or @rule == :product
-  Checkpoint {
+  uncounted = Checkpoint {
     name: @plan.name,
     arms: copy @plan.arms,
     false_alarm_rate: @plan.false_alarm_rate,
-    worst_counts: if has_stages { [] } else { copy @worst_counts },
-    counts: if has_stages { [] } else { copy @counts },
-    stages: if @rule == :product { @saved_stages() } else { none },
-    pooled_stages: if has_stages and @rule == :pooled { @saved_stages() } else { none },
+    worst_counts: [],
+    counts: [],
+  }
+
+  match @rule {
+    :pooled if @stage() == 0 => Checkpoint {
+      ..uncounted,
+      worst_counts: copy @worst_counts,
+      counts: copy @counts,
+    }
+    :pooled => Checkpoint { ..uncounted, pooled_stages: @saved_stages() }
+    :product => Checkpoint { ..uncounted, stages: @saved_stages() }
   }
 }
-
-// The way back from a check that was too high. It takes the counts back to those that gave the
-// lowest p-value, so a monitor that's restored from it has the same p-value, and the same alarm.
-pub fn Checkpoint.rewound(self) -> Checkpoint {
-  Checkpoint {
-    ..self,
-    counts: @worst_counts,
-    stages: @stages.map(stages => stages.rewound()),
-    pooled_stages: @pooled_stages.map(stages => stages.rewound()),
-  }
-}
-
-fn SavedStages.rewound(self) -> SavedStages { SavedStages { ..self, counts: @worst_counts } }
 
 fn Monitor.saved_stages(self) -> SavedStages {
   claim result.listed() == @changes()
@@ -75,41 +84,45 @@ fn Monitor.saved_stages(self) -> SavedStages {
   }
 }
 
+// Returns its rule and its stages, from whichever of the three places has the counts.
+fn Checkpoint.unpacked(self) -> (Rule, SavedStages) fails CheckError {
+  claim succeeds == @uses_one_place()
+  claim if succeeds { result.0 == @rule() and result.1 == @all_stages() }
+
+  has_own_counts = not (@worst_counts.is_empty() and @counts.is_empty())
+  match (@stages, @pooled_stages) {
+    (none, none) =>
+      (:pooled, SavedStages { ramps: [], worst_counts: [@worst_counts], counts: [@counts] })
+    (none, some(stages)) if not has_own_counts => (:pooled, stages)
+    (some(stages), none) if not has_own_counts => (:product, stages)
+
+    // It has counts in more than one place. A new case of CheckError for that would break
+    // importers' matches, so the spare counts are reported as one more row than these stages have.
+    (some(stages), _) | (none, some(stages)) => {
+      rows = stages.counts.size + 1
+      fail :wrong_rows(WrongRows { stages: stages.all_changes().size + 1, rows })
+    }
+  }
+}
+
 fn SavedStages.all_changes(self) -> List<Change> {
   claim result == @listed()
 
   @ramps.map(shares => Change.ramp(shares)) + (@changes else [])
 }
 
-spec fn SavedStages.listed(self) -> [Change] {
-  @ramps.map(shares => Change.ramp(shares)) + (@changes else [])
-}
-
-// The rules agree until the first ramp, so an older checkpoint with no stages can go on as pooled.
-fn Checkpoint.rule(self) -> Rule {
-  if @stages is none { :pooled } else { :product }
-}
-
-fn Checkpoint.all_stages(self) -> SavedStages {
-  claim if @stages is some(stages) { result == stages }
-  claim if @stages is none and @pooled_stages is some(stages) { result == stages }
-  claim if @stages is none and @pooled_stages is none {
-    result.ramps.is_empty()
-      and result.changes is none
-      and result.worst_counts == [@worst_counts]
-      and result.counts == [@counts]
+// The way back from a check that was too high. It takes the counts back to those that gave the
+// lowest p-value, so a monitor that's restored from it has the same p-value, and the same alarm.
+pub fn Checkpoint.rewound(self) -> Checkpoint {
+  Checkpoint {
+    ..self,
+    counts: @worst_counts,
+    stages: @stages.map(stages => stages.rewound()),
+    pooled_stages: @pooled_stages.map(stages => stages.rewound()),
   }
-
-  @stages
-    else @pooled_stages
-    else SavedStages { ramps: [], worst_counts: [@worst_counts], counts: [@counts] }
 }
 
-// Whether it has counts in more than one of the three places.
-fn Checkpoint.has_extra_row(self) -> Bool {
-  has_own = not (@worst_counts.is_empty() and @counts.is_empty())
-  Int(has_own) + Int(@stages is not none) + Int(@pooled_stages is not none) > 1
-}
+fn SavedStages.rewound(self) -> SavedStages { SavedStages { ..self, counts: @worst_counts } }
 
 // How a plan differs from the one that a checkpoint was saved under.
 pub type WrongPlan = other_name | other_arms | other_rate
@@ -159,26 +172,10 @@ pub fn Monitor.restore(take plan: Plan, checkpoint: Checkpoint) -> Monitor
   if plan.arms != checkpoint.arms { fail WrongPlan.other_arms }
   if plan.false_alarm_rate != checkpoint.false_alarm_rate { fail WrongPlan.other_rate }
 
-  stages = checkpoint.all_stages()
+  (rule, stages) = checkpoint.unpacked()
   changes = stages.all_changes()
-  if checkpoint.has_extra_row() {
-    fail CheckError.wrong_rows(WrongRows { stages: changes.size + 1, rows: stages.counts.size + 1 })
-  }
-
-  prove if none_shrank(stages.worst_counts, stages.counts) {
-    every arm in 0..plan.arms.size {
-      counts.total_of(stages.worst_counts, arm) <= counts.total_of(stages.counts, arm)
-    }
-  } by {
-    prove every arm in 0..plan.arms.size {
-      counts.total_of(stages.worst_counts, arm) <= counts.total_of(stages.counts, arm)
-    } by {
-      counts.totals_never_fall(stages.worst_counts, stages.counts, arm)
-    }
-  }
-
   var monitor = Monitor.new(plan)
-  monitor.rule = checkpoint.rule()
+  monitor.rule = rule
 
   // The ramps and undos come first, since an alarm would refuse them.
   for done, change in changes {
@@ -190,9 +187,33 @@ pub fn Monitor.restore(take plan: Plan, checkpoint: Checkpoint) -> Monitor
     }
   }
 
+  // A valid checkpoint's latest counts have totals that fit, so its worst ones are accepted too.
+  proof counts.lower_totals_fit(stages.worst_counts, stages.counts, monitor.plan.arms.size)
   _ = monitor.check_stages(stages.worst_counts)
   _ = monitor.check_stages(stages.counts)
   monitor
+}
+
+// The rest is what the claims take a checkpoint to mean. It's kept apart from the code above, so
+// that one slip can't change both.
+
+spec fn Checkpoint.rule(self) -> Rule {
+  if @stages is none { :pooled } else { :product }
+}
+
+spec fn Checkpoint.all_stages(self) -> SavedStages {
+  @stages
+    else @pooled_stages
+    else SavedStages { ramps: [], worst_counts: [@worst_counts], counts: [@counts] }
+}
+
+spec fn SavedStages.listed(self) -> [Change] {
+  @ramps.map(shares => Change.ramp(shares)) + (@changes else [])
+}
+
+spec fn Checkpoint.uses_one_place(self) -> Bool {
+  (@stages is none or @pooled_stages is none)
+    and ((@stages is none and @pooled_stages is none) or @worst_counts.size + @counts.size == 0)
 }
 
 spec fn Checkpoint.is_for(self, plan: Plan) -> Bool {
@@ -201,8 +222,7 @@ spec fn Checkpoint.is_for(self, plan: Plan) -> Bool {
 
 spec fn Checkpoint.is_valid_for(self, plan: Plan) -> Bool {
   saved = @all_stages()
-  (@stages is none or @pooled_stages is none)
-    and ((@stages is none and @pooled_stages is none) or @worst_counts.size + @counts.size == 0)
+  @uses_one_place()
     and are_allowed(shares_in(plan), saved.listed())
     and saved.worst_counts.size == saved.listed().size + 1
     and are_counts(saved.worst_counts, plan.arms.size)

@@ -5,7 +5,6 @@ import ./helpers {
 }
 import ./pooling { after_sliding }
 import ./ramps { alarmed_checkout, expect_unchanged, placed }
-import ./ratio_alarm { CheckError, Checkpoint, Halted, Monitor, Plan, Rule, Status, WrongPlan }
 import ./undo {
   after_two_ramps_and_an_undo, assigned_edges, expect_to_unwind_from_first_ramp, oz_and_gus,
 }
@@ -313,5 +312,6 @@ test "a checkpoint with a ramp or an undo that would have been refused is refuse
 test "a checkpoint with stages under both rules is refused" {
   var checkpoint = json.decode<Checkpoint>(saved_before_pooling)
   checkpoint.pooled_stages = checkpoint.stages
-  expect Monitor.restore(plan_e(), checkpoint) fails CheckError.wrong_rows(_)
+  expect Monitor.restore(plan_e(), checkpoint) fails CheckError.wrong_rows(size)
+    and size == WrongRows { stages: 2, rows: 3 }
 }

@@ -107,7 +107,17 @@ pub spec fn are_totals(totals: [Int], rows: [List<Int>]) -> Bool {
 
 pub spec fn total_of(rows: [List<Int>], arm: Int) -> Int { rows.sum(row => row.get(arm) else 0) }
 
-pub proof fn totals_never_fall(before: [List<Int>], after: [List<Int>], arm: Int) {
+pub proof fn lower_totals_fit(lower: [List<Int>], higher: [List<Int>], arms: Int) {
+  claim if none_shrank(lower, higher) and totals_fit(higher, arms) { totals_fit(lower, arms) }
+
+  if none_shrank(lower, higher) {
+    prove every arm in 0..arms { total_of(lower, arm) <= total_of(higher, arm) } by {
+      totals_never_fall(lower, higher, arm)
+    }
+  }
+}
+
+proof fn totals_never_fall(before: [List<Int>], after: [List<Int>], arm: Int) {
   require none_shrank(before, after)
   decreases before.size
 

@@ -38,12 +38,12 @@ pub fn History.new(shares: [Int]) -> History {
   History { changes: [], standing: [shares], split: Split.new(shares), snapshots: [] }
 }
 
-pub fn History.ramp(edit self, shares: [Int]) {
+pub fn History.ramp(edit self, take shares: List<Int>) {
   proved require shares.size == @split.shares.size and are_valid_shares(shares)
 
-  claim @changes == old @changes + [:ramp(shares)] and @standing == old @standing + [shares]
+  claim @changes == old @changes + [:ramp(old shares)] and @standing == old @standing + [old shares]
   claim every bucket: Bucket {
-    may_move((old @split).arm_at(bucket), @split.arm_at(bucket), old @split.shares, shares)
+    may_move((old @split).arm_at(bucket), @split.arm_at(bucket), old @split.shares, old shares)
   }
 
   @split = @split.ramped(shares)

@@ -113,25 +113,17 @@ pub fn ramp_until_undone(edit monitor: Monitor, shares: [Int], calls: [Call]) ->
     invariant monitor.standing()[..before.size] == before
 
     match call {
-      :ramp(later) => {
-        monitor.ramp(later) catch _ { continue }
-        later_ramps += 1
-      }
-      :ramp_from(stage, later) => {
-        monitor.ramp_from(stage, later) catch _ { continue }
-        later_ramps += 1
-      }
-      :undo_ramp => {
-        monitor.undo_ramp() catch _ { continue }
-        if later_ramps == 0 { return true }
-        later_ramps -= 1
-      }
-      :undo_ramp_from(stage) => {
-        monitor.undo_ramp_from(stage) catch _ { continue }
-        if later_ramps == 0 { return true }
-        later_ramps -= 1
-      }
+      :ramp(later) => monitor.ramp(later) catch _ { continue }
+      :ramp_from(stage, later) => monitor.ramp_from(stage, later) catch _ { continue }
+      :undo_ramp => monitor.undo_ramp() catch _ { continue }
+      :undo_ramp_from(stage) => monitor.undo_ramp_from(stage) catch _ { continue }
       else => _ = run(edit monitor, [call])
+    }
+
+    if call is :ramp(_) | :ramp_from(_, _) { later_ramps += 1 }
+    if call is :undo_ramp | :undo_ramp_from(_) {
+      if later_ramps == 0 { return true }
+      later_ramps -= 1
     }
   }
 

@@ -76,7 +76,7 @@ pub unique type Monitor {
   }
   claim every method { are_kept(old @counts_by_stage, @counts_by_stage) }
   claim every method except [override_alarm] { @override_reason == old @override_reason }
-  claim every method except [ramp, ramp_from, undo_ramp, undo_ramp_from] {
+  claim every method except [ramp, ramp_from, undo_ramp, undo_ramp_from, open_stage] {
     @shares_by_stage == old @shares_by_stage and identical(@history, old @history)
   }
 
@@ -183,30 +183,7 @@ RampError is Shown {
 // kept, and users move only from arms whose shares fall to arms whose shares rise.
 pub fn Monitor.ramp(edit self, shares: [Int]) fails RampError {
   claim succeeds == (fit_plan(shares, @plan) and (old self).status() != :alarmed)
-  claim if fails { identical(self, old self) }
-  claim @p_value == old @p_value and @status() == (old self).status()
-  claim @counts == old @counts and @worst_counts == old @worst_counts
-  claim if succeeds {
-    @shares_by_stage == old @shares_by_stage + [shares]
-      and @counts_by_stage == old @counts_by_stage + [List.filled(shares.size, 0)]
-      and @worst_counts_by_stage == old @worst_counts_by_stage + [List.filled(shares.size, 0)]
-  }
-
-  claim if succeeds {
-    @changes() == (old self).changes() + [:ramp(shares)]
-      and @standing() == (old self).standing() + [shares]
-  }
-
-  claim if succeeds {
-    every bucket: Bucket {
-      buckets.may_move(
-        (old self).arm_at(bucket),
-        @arm_at(bucket),
-        @shares_by_stage[@stage() - 1],
-        shares,
-      )
-    }
-  }
+  claim if fails { identical(self, old self) } else { @is_opened_by(:ramp(shares), old self) }
 
   if shares.size != @plan.arms.size {
     fail :wrong_size(WrongShares { arms: @plan.arms.size, shares: shares.size })
@@ -219,12 +196,7 @@ pub fn Monitor.ramp(edit self, shares: [Int]) fails RampError {
   total = shares.sum(share => i128(share))
   if total != total_parts { fail :wrong_total(total) }
   if @status() == :alarmed { fail :alarmed }
-
-  zeros = List.filled(shares.size, 0)
-  @history.ramp(shares)
-  @shares_by_stage.push(shares)
-  @counts_by_stage.push(zeros)
-  @worst_counts_by_stage.push(zeros)
+  @open_stage(:ramp(shares))
 }
 
 pub type UndoError = no_ramp_left | alarmed
@@ -242,42 +214,12 @@ UndoError is Shown {
 // a ramp, it opens the next stage and keeps the evidence, including that of the undone ramp's
 // stage.
 pub fn Monitor.undo_ramp(edit self) fails UndoError {
-  spec before = (old self).standing()
-  spec empty_row = List.filled((old @plan).arms.size, 0)
-
-  claim succeeds == (before.size > 1 and (old self).status() != :alarmed)
-  claim if fails { identical(self, old self) }
-  claim @p_value == old @p_value and @status() == (old self).status()
-  claim @counts == old @counts and @worst_counts == old @worst_counts
-  claim if succeeds {
-    @shares_by_stage == old @shares_by_stage + [before[before.size - 2]]
-      and @counts_by_stage == old @counts_by_stage + [empty_row]
-      and @worst_counts_by_stage == old @worst_counts_by_stage + [empty_row]
-  }
-
-  claim if succeeds {
-    @changes() == (old self).changes() + [:undo] and @standing() == before[..before.size - 1]
-  }
-
-  claim if succeeds {
-    every bucket: Bucket {
-      buckets.may_move(
-        (old self).arm_at(bucket),
-        @arm_at(bucket),
-        @shares_by_stage[@stage() - 1],
-        @shares_by_stage[@stage()],
-      )
-    }
-  }
+  claim succeeds == ((old self).standing().size > 1 and (old self).status() != :alarmed)
+  claim if fails { identical(self, old self) } else { @is_opened_by(:undo, old self) }
 
   if not @history.can_undo() { fail :no_ramp_left }
   if @status() == :alarmed { fail :alarmed }
-
-  zeros = List.filled(@plan.arms.size, 0)
-  @history.undo()
-  @shares_by_stage.push(@history.split.shares)
-  @counts_by_stage.push(zeros)
-  @worst_counts_by_stage.push(zeros)
+  @open_stage(:undo)
 }
 
 // A ramp or an undo named a stage other than this one.
@@ -315,19 +257,51 @@ pub fn Monitor.undo_ramp_from(edit self, stage: Int) fails WrongStage | UndoErro
   @undo_ramp()
 }
 
-// This change opened one more stage, kept the evidence, and moved no user needlessly.
+// Makes a ramp or an undo that has been accepted, and starts its stage's counts at zero.
+fn Monitor.open_stage(edit self, take change: Change) {
+  proved require match change {
+    :ramp(shares) => fit_plan(shares, @plan)
+    :undo => @standing().size > 1
+  }
+
+  claim @is_opened_by(old change, old self)
+
+  match take change {
+    :ramp(shares) => @history.ramp(shares)
+    :undo => @history.undo()
+  }
+
+  zeros = List.filled(@plan.arms.size, 0)
+  @shares_by_stage.push(@history.split.shares)
+  @counts_by_stage.push(zeros)
+  @worst_counts_by_stage.push(zeros)
+}
+
+// This change opened one more stage, with the right shares and no users. It kept the evidence, and
+// moved no user needlessly.
 spec fn Monitor.is_opened_by(self, change: Change, before: Monitor) -> Bool {
+  standing = match change {
+    :ramp(shares) => before.standing() + [shares]
+    :undo => before.standing()[..before.standing().size - 1]
+  }
+
+  shares = standing.last() else return false
+  zeros = List.filled(before.plan.arms.size, 0)
   @changes() == before.changes() + [change]
-    and @stage() == before.stage() + 1
-    and before.shares_by_stage.is_prefix_of(@shares_by_stage)
+    and @standing() == standing
+    and @shares_by_stage == before.shares_by_stage + [shares]
+    and @counts_by_stage == before.counts_by_stage + [zeros]
+    and @worst_counts_by_stage == before.worst_counts_by_stage + [zeros]
+    and @counts == before.counts
+    and @worst_counts == before.worst_counts
     and @p_value == before.p_value
     and @status() == before.status()
     and every bucket: Bucket {
       buckets.may_move(
         before.arm_at(bucket),
         @arm_at(bucket),
-        @shares_by_stage[before.stage()],
-        @shares_by_stage[@stage()],
+        before.shares_by_stage[before.stage()],
+        shares,
       )
     }
 }

@@ -44,9 +44,12 @@ pub fn Plan.new(name: Str, arms: [Arm], false_alarm_rate: F64) -> Plan fails Pla
     result.name == name and result.arms == arms and result.false_alarm_rate == false_alarm_rate
   }
 
-  if arms.first_where(arm => arm.share <= 0) is some(arm) { fail :share_not_positive(arm) }
-  total = arms.sum(arm => i128(arm.share))
-  if total != total_parts { fail :wrong_total(total) }
+  match fault_in_shares(arms, arm => arm.share) {
+    some(:not_positive_at(at)) => fail :share_not_positive(arms[at])
+    some(:wrong_total(total)) => fail :wrong_total(total)
+    none => {}
+  }
+
   if repeated_name(arms) is some(repeated) { fail :duplicate_arm(repeated) }
   if not (0.0 < false_alarm_rate < 1.0) { fail :rate_out_of_range(false_alarm_rate) }
   Plan { name, arms, false_alarm_rate }
@@ -57,6 +60,18 @@ pub fn shares_in(plan: Plan) -> List<Int> {
   claim every at, arm in plan.arms { result[at] == arm.share }
 
   plan.arms.map(arm => arm.share)
+}
+
+pub type SharesFault = not_positive_at(Size) | wrong_total(i128)
+
+// Returns the first reason why these items' shares can't be a plan's or a ramp's.
+pub fn fault_in_shares<T>(items: [T], share_of: pure fn(T) -> Int) -> SharesFault? {
+  claim (result is none) == are_valid_shares(items.map(share_of))
+  claim if result is some(:not_positive_at(at)) { at < items.size }
+
+  if items.find_where(item => share_of(item) <= 0) is some(at) { return :not_positive_at(at) }
+  total = items.sum(item => i128(share_of(item)))
+  if total == total_parts { none } else { :wrong_total(total) }
 }
 
 pub spec fn are_valid_shares(shares: [Int]) -> Bool {

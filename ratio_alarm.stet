@@ -13,7 +13,7 @@ import ./counts {
 }
 import ./evidence
 import ./history { History, are_allowed, stages_after }
-import ./plan { are_valid_shares, shares_in, total_parts }
+import ./plan { are_valid_shares, fault_in_shares, shares_in }
 
 pub type Arm = plan.Arm
 pub type Bucket = buckets.Bucket
@@ -189,12 +189,13 @@ pub fn Monitor.ramp(edit self, shares: [Int]) fails RampError {
     fail :wrong_size(WrongShares { arms: @plan.arms.size, shares: shares.size })
   }
 
-  if shares.find_where(share => share <= 0) is some(at) {
-    fail :share_not_positive(Arm { name: @plan.arms[at].name, share: shares[at] })
+  match fault_in_shares(shares, share => share) {
+    some(:not_positive_at(at)) =>
+      fail :share_not_positive(Arm { name: @plan.arms[at].name, share: shares[at] })
+    some(:wrong_total(total)) => fail :wrong_total(total)
+    none => {}
   }
 
-  total = shares.sum(share => i128(share))
-  if total != total_parts { fail :wrong_total(total) }
   if @status() == :alarmed { fail :alarmed }
   @open_stage(:ramp(shares))
 }

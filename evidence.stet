@@ -1,17 +1,17 @@
 // The sequential multinomial test of Lindon and Malek, "Anytime-Valid Inference for Multinomial
-// Count Data" (2022).
+// Count Data" (2022), extended to stages. README.md has the formula, and uses the same words:
 //
-// The evidence against a split is a Bayes factor: the chance of the assignments so far if the true
-// shares came from a Dirichlet prior, divided by their chance under the intended shares. If the
-// split is sound, that starts at 1 and is a martingale. So by Ville's inequality, the chance that
-// it ever exceeds 1 / rate is below that rate.
+// - A stage's *factor* is its Bayes factor: the chance of its assignments if the true shares came
+//   from a Dirichlet prior, divided by their chance under the intended shares.
+// - The *product* multiplies the stages' factors. Each of those learns of a skew afresh, so it
+//   misses one that's slight and lasts.
+// - The *pooled factor* looks for one skew that's in every stage.
+// - The *evidence* is the mean of the product and the pooled factor, or under the product rule just
+//   the product. The p-value is 1 over it.
 //
-// Each stage has its own factor, and each user changes only their own stage's. A stage's shares are
-// fixed before its first user, so the product is a martingale too, however they were chosen.
-//
-// But each stage's factor learns of a skew afresh, so the product misses one that's slight and
-// lasts. The pooled factor looks for one skew that's in every stage. It's a supermartingale, so the
-// mean of the two is one too, and that's all that Ville's inequality needs.
+// If the split is sound, the product is a martingale and the pooled factor is a supermartingale,
+// however each stage's shares were chosen before its first user. Both start at 1. So by Ville's
+// inequality, the chance that the evidence ever exceeds 1 / rate is below that rate.
 
 import math { tau }
 import ./plan { are_valid_shares, total_parts }
@@ -22,7 +22,7 @@ const prior_users = 1_000
 
 type Share = Int where 0 < it <= total_parts
 
-// How the stages' evidence is combined. With one stage, the two rules agree.
+// What counts as the evidence. With one stage, the two rules agree.
 pub type Rule =
   | pooled   // The mean of the pooled factor and the product of the stages' own factors.
   | product  // The product alone, for an experiment that ramped before there was pooling.
@@ -57,16 +57,17 @@ fn p_value_by_formula(rule: Rule, shares: [List<Int>], counts: [List<Int>]) -> F
 
   // One stage's factor may be too large for a float and another's too small, so add their
   // logarithms.
-  var product = Sum {}
-  for stage, row in counts { product.add(log_evidence(shares[stage], row)) }
+  var log_product = Sum {}
+  for stage, row in counts { log_product.add(log_stage_factor(shares[stage], row)) }
 
   // With one stage, the pooled factor is that stage's own.
-  var evidence = product.total
-  if rule == :pooled and counts.size > 1 {
-    evidence = log_of_mean(evidence, log_pooled_evidence(shares, counts))
+  log_evidence = if rule == :pooled and counts.size > 1 {
+    log_of_mean(log_product.total, log_pooled_factor(shares, counts))
+  } else {
+    log_product.total
   }
 
-  odds = (-evidence).exp()
+  odds = (-log_evidence).exp()
 
   // A NaN would never be below the false-alarm rate, and so would silence the alarm.
   if not (odds >= 0.0) { panic("the evidence isn't a number") }
@@ -86,27 +87,21 @@ fn Sum.add(edit self, term: F64) {
   @total = total
 }
 
-// Returns the logarithm of one stage's Bayes factor.
-//
-// The textbook formula subtracts log-gammas that grow like n ln n, and at large counts its rounding
-// alone would raise the alarm. Here each log-gamma is split into x ln x - x and a small remainder.
-// The large parts cancel on paper, and leave a deviance for each arm.
-fn log_evidence(shares: [Int], counts: [Int]) -> F64 {
+fn log_stage_factor(shares: [Int], counts: [Int]) -> F64 {
   proved require are_valid_shares(shares) and counts.size == shares.size
   proved require every count in counts { count >= 0 }
 
   users = users_in(counts)
-  var evidence = Sum {}
+  var arm_terms = Sum {}
   for at in 0..shares.size {
     share: Share = shares[at]
     prior = from_parts(i128(prior_users) * share)
-    observed = prior + F64(counts[at])
     expected = from_parts((users + prior_users) * share)
     excess = from_parts(i128(counts[at]) * total_parts - users * share)
-    evidence.add(deviance(observed, expected, excess) + remainder_growth(prior, observed))
+    arm_terms.add(arm_term(prior, F64(counts[at]), expected, excess))
   }
 
-  evidence.total - remainder_growth(F64(prior_users), F64(prior_users) + F64(users))
+  arm_terms.total - closing_term(F64(users))
 }
 
 // An arm's users over all of the stages, how many its shares called for, and the difference.
@@ -115,24 +110,21 @@ type Tally { users: Sum = Sum {}, due: Sum = Sum {}, excess: Sum = Sum {} }
 // Returns the logarithm of the pooled factor. That's one stage's factor, with the first stage's
 // prior, except that each arm is expected to have what its shares called for in all of the stages.
 // README.md says why it's a supermartingale.
-fn log_pooled_evidence(shares: [List<Int>], counts: [List<Int>]) -> F64 {
+fn log_pooled_factor(shares: [List<Int>], counts: [List<Int>]) -> F64 {
   proved require can_judge(shares, counts) and counts.size > 0
 
   var tallies = List.filled(shares[0].size, Tally {})
   for stage, row in counts { add_stage(edit tallies, shares[stage], row) }
 
-  var evidence = Sum {}, users = Sum {}
+  var arm_terms = Sum {}, users = Sum {}
   for at, tally in tallies {
     users.add(tally.users.total)
     prior = from_parts(i128(prior_users) * shares[0][at])
-    observed = prior + tally.users.total
     expected = prior + tally.due.total
-    evidence.add(
-      deviance(observed, expected, tally.excess.total) + remainder_growth(prior, observed)
-    )
+    arm_terms.add(arm_term(prior, tally.users.total, expected, tally.excess.total))
   }
 
-  evidence.total - remainder_growth(F64(prior_users), F64(prior_users) + users.total)
+  arm_terms.total - closing_term(users.total)
 }
 
 fn add_stage(edit tallies: [Tally], shares: [Int], counts: [Int]) {
@@ -158,6 +150,20 @@ fn users_in(counts: [Int]) -> i128 {
 }
 
 fn from_parts(parts: i128) -> F64 { F64(parts) / F64(total_parts) }
+
+// A factor's logarithm is the sum of this term for each arm, less the closing term. `prior` is the
+// arm's part of the prior's users, and `expected` is that plus the users that it was due.
+//
+// The textbook formula subtracts log-gammas that grow like n ln n, and at large counts its rounding
+// alone would raise the alarm. Here each log-gamma is split into x ln x - x and a small remainder.
+// The large parts cancel on paper, and leave a deviance for each arm.
+fn arm_term(prior: F64, users: F64, expected: F64, excess: F64) -> F64 {
+  observed = prior + users
+  deviance(observed, expected, excess) + remainder_growth(prior, observed)
+}
+
+// What's left of the two log-gammas that are about all of the arms' users together.
+fn closing_term(users: F64) -> F64 { remainder_growth(F64(prior_users), F64(prior_users) + users) }
 
 // Returns observed * ln(observed / expected) - excess. The excess is observed - expected, which the
 // caller works out in integers, since the two floats may be too large to keep their difference.

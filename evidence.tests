@@ -5,22 +5,25 @@ const even: List<Int> = [500_000, 500_000]
 const most = Int.max_value()
 
 // The answers are from the textbook formula, worked to 80 digits by Python's mpmath.
-test "the evidence matches a reference, up to the largest counts" {
-  expect is_close(log_evidence(even, [5000, 5000]), -1.19917490908482)
-  expect is_close(log_evidence(even, [120, 0]), 6.39001314202436)
-  expect is_close(log_evidence(even, [821_588, 815_482]), 7.67937929003531)
-  expect is_close(log_evidence([100_000, 400_000, 500_000], [900, 4100, 5000]), 3.45517934956373)
-  expect is_close(log_evidence([1, 999_999], [3, 100]), 14.2215060099791)
-  expect is_close(log_evidence([29_000, 971_000], [1, 0]), 0.0)
-  expect is_close(log_evidence([10_000, 990_000], [0, 5000]), 32.2880630790776)
-  expect is_close(log_evidence(even, [1_000_006_000_000, 999_994_000_000]), 25.2915434732726)
+test "a stage's factor matches a reference, up to the largest counts" {
+  expect is_close(log_stage_factor(even, [5000, 5000]), -1.19917490908482)
+  expect is_close(log_stage_factor(even, [120, 0]), 6.39001314202436)
+  expect is_close(log_stage_factor(even, [821_588, 815_482]), 7.67937929003531)
   expect is_close(
-    log_evidence([333_333, 666_667], [3_333_330_010_000_000_001, 6_666_670_000_000_000_000]),
+    log_stage_factor([100_000, 400_000, 500_000], [900, 4100, 5000]),
+    3.45517934956373,
+  )
+  expect is_close(log_stage_factor([1, 999_999], [3, 100]), 14.2215060099791)
+  expect is_close(log_stage_factor([29_000, 971_000], [1, 0]), 0.0)
+  expect is_close(log_stage_factor([10_000, 990_000], [0, 5000]), 32.2880630790776)
+  expect is_close(log_stage_factor(even, [1_000_006_000_000, 999_994_000_000]), 25.2915434732726)
+  expect is_close(
+    log_stage_factor([333_333, 666_667], [3_333_330_010_000_000_001, 6_666_670_000_000_000_000]),
     -8.4209574230433,
   )
-  expect is_close(log_evidence(even, [most, most]), -18.7270821383855)
-  expect is_close(log_evidence(even, [most, 9_223_371_996_854_775_807]), 24.6410048561584)
-  expect is_close(log_evidence([1, 999_999], [most, 0]), 1.274255937552e20)
+  expect is_close(log_stage_factor(even, [most, most]), -18.7270821383855)
+  expect is_close(log_stage_factor(even, [most, 9_223_371_996_854_775_807]), 24.6410048561584)
+  expect is_close(log_stage_factor([1, 999_999], [most, 0]), 1.274255937552e20)
 }
 
 // The same reference. Each answer is below 1, where the cap can't hide a wrong factor.
@@ -54,17 +57,17 @@ test "users who move between any two neighboring arms give the same p-value" {
   }
 }
 
-test "there is no evidence before the first user" (weights: Weights) {
-  expect log_evidence(shares_of(weights), weights.map(_ => 0)) == 0.0
+test "a stage's factor is 1 before its first user" (weights: Weights) {
+  expect log_stage_factor(shares_of(weights), weights.map(_ => 0)) == 0.0
 }
 
-test "a lone arm never gives any evidence" (count: Size) {
-  expect log_evidence([1_000_000], [count]) == 0.0
+test "a lone arm's factor is always 1" (count: Size) {
+  expect log_stage_factor([1_000_000], [count]) == 0.0
 }
 
 // The model is the definition of the test. Before each user, it forecasts their arm from the prior
 // and the users so far, and it scores that forecast against the intended share.
-test "the evidence and the p-value match a model that takes one user at a time" (
+test "a stage's factor and the p-value match a model that takes one user at a time" (
   weights: Weights,
   runs: List<(u8, u8)>,
 ) {
@@ -80,7 +83,7 @@ test "the evidence and the p-value match a model that takes one user at a time" 
     }
   }
 
-  expect is_close(log_evidence(shares, counts), score)
+  expect is_close(log_stage_factor(shares, counts), score)
 
   // Past this, the p-value is too small for a float to hold all of its digits.
   if score < 700.0 {
@@ -91,7 +94,7 @@ test "the evidence and the p-value match a model that takes one user at a time" 
 type Scale = Int where 0 <= it <= 12
 
 // This is all that Ville's inequality needs, so it's what covers a run that never ends.
-test "under a sound split, the next user leaves the mean evidence as it was" (
+test "under a sound split, the next user leaves the mean of a stage's factor as it was" (
   weights: Weights,
   scale: Scale,
   noise: [u8; most_arms],
@@ -106,7 +109,7 @@ test "under a sound split, the next user leaves the mean evidence as it was" (
   for at, share in shares {
     var next = copy counts
     next[at] += 1
-    growth = (log_evidence(shares, next) - log_evidence(shares, counts)).exp()
+    growth = (log_stage_factor(shares, next) - log_stage_factor(shares, counts)).exp()
     mean_growth += F64(share) / 1e6 * growth
   }
 
@@ -116,7 +119,7 @@ test "under a sound split, the next user leaves the mean evidence as it was" (
 type Count = Int where it >= 0
 
 test "any counts give a finite answer" (weights: Weights, counts: [Count; most_arms]) {
-  expect log_evidence(shares_of(weights), List.filled_by(weights.size, at => counts[at]))
+  expect log_stage_factor(shares_of(weights), List.filled_by(weights.size, at => counts[at]))
     .is_finite()
 }
 
@@ -200,7 +203,7 @@ test "the pooled factor and its p-value match a reference, up to the largest cou
     ),
   )
 
-  expect is_close(log_pooled_evidence(shares, counts), pooled)
+  expect is_close(log_pooled_factor(shares, counts), pooled)
   expect is_close(p_value_of(:pooled, shares, counts) / p_value, 1.0)
 }
 
@@ -225,8 +228,8 @@ test "over stages with the same shares, the pooled factor is that of one stage w
   counts = ([first] + later).map(row => List.filled_by(shares.size, at => Int(row[at])))
   totals = List.filled_by(shares.size, at => counts.sum(row => row[at]))
   expect is_close(
-    log_pooled_evidence(counts.map(_ => shares), counts),
-    log_evidence(shares, totals),
+    log_pooled_factor(counts.map(_ => shares), counts),
+    log_stage_factor(shares, totals),
   )
 }
 
@@ -251,14 +254,14 @@ test "under a sound split, a user in any stage never raises the mean of the pool
   seed: u64,
 ) {
   (shares, counts) = draw_stages(seed)
-  before = log_pooled_evidence(shares, counts)
-  expect log_pooled_evidence(shares, counts.map(row => row.map(_ => 0))) == 0.0
+  before = log_pooled_factor(shares, counts)
+  expect log_pooled_factor(shares, counts.map(row => row.map(_ => 0))) == 0.0
   for stage, row in shares {
     var mean_growth = 0.0
     for arm, share in row {
       var next = copy counts
       next[stage][arm] += 1
-      mean_growth += F64(share) / 1e6 * (log_pooled_evidence(shares, next) - before).exp()
+      mean_growth += F64(share) / 1e6 * (log_pooled_factor(shares, next) - before).exp()
     }
 
     expect mean_growth < 1.0 or is_close(mean_growth, 1.0)
@@ -275,5 +278,5 @@ test "pooling at most doubles a p-value, and doesn't change one stage's at all" 
 test "any counts give a finite pooled factor" (seed: u64, counts: List<[Count; 3]>) {
   var rng = random.new(seed)
   rows = ([[0; 3]] + counts).map(row => List.filled_by(3, at => Int(row[at])))
-  expect log_pooled_evidence(rows.map(_ => draw_shares(edit rng, arms: 3)), rows).is_finite()
+  expect log_pooled_factor(rows.map(_ => draw_shares(edit rng, arms: 3)), rows).is_finite()
 }

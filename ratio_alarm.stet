@@ -36,7 +36,7 @@ pub type Status =
 pub unique type Monitor {
   // The plan that the experiment started with.
   pub readonly plan: Plan,
-  // How its stages' evidence is combined. A change in mid-run could raise an alarm or clear one.
+  // How its stages' factors are combined. A change in mid-run could raise an alarm or clear one.
   pub readonly rule: Rule,
   // Each stage's shares. The first row is the plan's, and the last is in use now.
   pub readonly shares_by_stage: List<List<Int>>,

@@ -216,7 +216,10 @@ pub spec fn split_after(stages: [List<Int>]) -> Split? {
   next_split(try split_after(stages[..stages.size - 1]), shares)
 }
 
-// These two are optional because a proof allows that a call may run out of memory.
+// These two never run. They let `split_after` call the real `new` and `ramped`, which could run out
+// of memory, and a proof knows nothing about a call that doesn't return. Through an ordinary
+// function with an optional result, such a call gives none. So wherever `split_after` is some, the
+// claims of `new` and `ramped` hold of it, which `History.undo` needs to show who it may move.
 fn first_split(shares: [Int]) -> Split? {
   require can_split(shares)
 

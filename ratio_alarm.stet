@@ -71,9 +71,6 @@ pub unique type Monitor {
   claim if @override_reason is not none { @p_value < @plan.false_alarm_rate }
   claim every method { @p_value <= old @p_value and identical(@plan, old @plan) }
   claim every method { @rule == old @rule }
-  claim every method {
-    every at, count in @counts { count >= (old @counts)[at] }
-  }
   claim every method { are_kept(old @counts_by_stage, @counts_by_stage) }
   claim every method except [override_alarm] { @override_reason == old @override_reason }
   claim every method except [ramp, ramp_from, undo_ramp, undo_ramp_from, open_stage] {

@@ -2,7 +2,7 @@
 # Which of the package's claims an importer can prove depends on which of its code that importer
 # reaches. So for each public function, this releases a package that calls no other, and then a
 # program that imports that package.
-. test/importers
+. test/importers.sh
 
 # Each line is a function's name, and then a call of it.
 cat > "$work/calls" <<'END'
@@ -77,5 +77,5 @@ while read -r name call; do
   release_program "$name"
 done < "$work/calls"
 
-offered=$(stet doc acme/ratio_alarm --quiet | sed -En 's/.* fn ([A-Za-z0-9_.]+).*/\1/p' | LC_ALL=C sort)
-[ "$offered" = "$(cut -d ' ' -f 1 "$work/calls")" ] || { echo "a function isn't listed"; exit 1; }
+listed=$(cut -d ' ' -f 1 "$work/calls")
+[ "$(public_names)" = "$listed" ] || { echo "a function isn't listed"; exit 1; }

@@ -1,6 +1,6 @@
 #!/bin/sh
 # Releases a program that uses most of the package, and one that reaches it through another package.
-. test/importers
+. test/importers.sh
 
 start everything
 release <<'END'

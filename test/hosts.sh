@@ -1,22 +1,16 @@
 #!/bin/sh
 # Builds small programs that import the package, to show what its users can and can't do.
-set -e
+. test/importers.sh
 
-package=$PWD
-app=$(mktemp -d)
-trap 'rm -rf "$app"' EXIT
-cd "$app"
-mkdir src
-cp "$package/package.stet" .
-stet add "$package" acme/ratio_alarm > log 2>&1 || { cat log; exit 1; }
+start app
 cp package.stet unlimited
 
 # Builds a program with the line $1 in its limits, which runs the code $2 once its alarm has fired.
 # Any declarations that it needs are in $3.
-build() {
+build_alarmed() {
   cp unlimited package.stet
   if [ -n "$1" ]; then printf 'limits\n  %s\n' "$1" >> package.stet; fi
-  cat > src/main.stet <<END
+  build <<END
 import acme/ratio_alarm { Arm, Monitor, Plan }
 $3
 
@@ -33,38 +27,37 @@ fn main() {
   Console.print("{assignment.arm} {assignment.is_after_override}")
 }
 END
-  stet build src/main.stet --dev -o program > log 2>&1
 }
 
-prints() {
-  build "$2" "$3" "$4" || { cat log; exit 1; }
-  output=$(./program)
-  [ "$output" = "$1" ] || { echo "expected '$1', but got '$output'"; exit 1; }
+# The program that $2, $3 and $4 describe has to build, and to print $1.
+is_allowed() {
+  build_alarmed "$2" "$3" "$4"
+  prints "$1"
 }
 
-# The error $1 has to be in src/main.stet, or in the module that $5 names.
+# It mustn't build, and the error $1 has to be in src/main.stet, or in the module that $5 names.
 is_refused() {
-  if build "$2" "$3" "$4"; then echo "this was built: $3"; exit 1; fi
-  grep -q "^src/${5:-main}.stet:.*error: $1" log || { cat log; exit 1; }
+  if errors=$(build_alarmed "$2" "$3" "$4"); then echo "this was built: $3"; exit 1; fi
+  echo "$errors" | grep -q "^src/${5:-main}.stet:.*error: $1" || { echo "$errors"; exit 1; }
 }
 
 override='monitor.override_alarm("a crawler")'
 ban='nobody may use acme/ratio_alarm.Monitor.override_alarm'
 
-prints 'a true' '' "$override"
-prints 'assignment has stopped, because the traffic split looks broken' "$ban" ''
+is_allowed 'a true' '' "$override"
+is_allowed 'assignment has stopped, because the traffic split looks broken' "$ban" ''
 is_refused over-limits "$ban" "$override"
 is_refused over-limits 'nobody may use other opt-outs' "$override"
 
 # A ramp is no way around the alarm or the tag. This one moves ann, whose bucket is 260,829.
 ramp='monitor.ramp([100_000, 900_000]) catch _ {}'
-prints 'assignment has stopped, because the traffic split looks broken' "$ban" "$ramp"
-prints 'b true' '' "$override; $ramp"
+is_allowed 'assignment has stopped, because the traffic split looks broken' "$ban" "$ramp"
+is_allowed 'b true' '' "$override; $ramp"
 
 # Nor is an undo, which moves her back.
 undo='monitor.undo_ramp() catch _ {}'
-prints 'assignment has stopped, because the traffic split looks broken' "$ban" "$undo"
-prints 'a true' '' "$override; $ramp; $undo"
+is_allowed 'assignment has stopped, because the traffic split looks broken' "$ban" "$undo"
+is_allowed 'a true' '' "$override; $ramp; $undo"
 
 # A server shares the monitor through a wrapper and a port of its own, as README.md describes. The
 # wrapper's `resume` runs the code $1.
@@ -92,8 +85,8 @@ END
 serve='Console.print(serve(monitor)); return'
 overriding_wrapper=$(wrapper "@$override catch _ {}")
 
-prints 'tagged: true' '' "$serve" "$overriding_wrapper"
-prints 'halted' "$ban" "$serve" "$(wrapper '')"
+is_allowed 'tagged: true' '' "$serve" "$overriding_wrapper"
+is_allowed 'halted' "$ban" "$serve" "$(wrapper '')"
 is_refused over-limits "$ban" "$serve" "$overriding_wrapper"
 is_refused over-limits 'nobody may use other opt-outs' "$serve" "$overriding_wrapper"
 
@@ -134,33 +127,33 @@ END
 edited='Checkpoint { ..monitor.checkpoint(), worst_counts: [0, 0], counts: [6_000, 6_000] }'
 for replacement in 'Monitor.new(monitor.plan)' "Monitor.restore(monitor.plan, $edited)"; do
   write_requests "monitor = $replacement"
-  prints 'a false' "$ban" "$handle" 'import ./requests'
+  is_allowed 'a false' "$ban" "$handle" 'import ./requests'
   is_refused over-limits "$only_main" "$handle" 'import ./requests' requests
 done
 
 # Under that line, main can still restore a monitor, and other modules can still use it.
 write_requests '_ = monitor.check([6_000, 6_000])'
-prints 'assignment has stopped, because the traffic split looks broken' "$only_main" \
+is_allowed 'assignment has stopped, because the traffic split looks broken' "$only_main" \
   "monitor = Monitor.restore(monitor.plan, monitor.checkpoint()); $handle" 'import ./requests'
 
 # A type's claims don't bind a new function in its own module, which could resume assignment or make
 # an untagged one without the ban noticing. So before you list another here, add it to proved.stet's
 # run if it changes a monitor or makes an assignment, and to the `only` line if it makes a monitor.
-offered=$(stet doc acme/ratio_alarm --quiet | grep -Eo ' (fn|const) [A-Za-z0-9_.]+' | LC_ALL=C sort)
+offered=$(public_names)
 [ "$offered" = "\
- fn Checkpoint.rewound
- fn Monitor.assign
- fn Monitor.assign_bucket
- fn Monitor.check
- fn Monitor.check_stages
- fn Monitor.checkpoint
- fn Monitor.new
- fn Monitor.override_alarm
- fn Monitor.ramp
- fn Monitor.ramp_from
- fn Monitor.restore
- fn Monitor.stage
- fn Monitor.status
- fn Monitor.undo_ramp
- fn Monitor.undo_ramp_from
- fn Plan.new" ] || { printf 'the public functions have changed, to:\n%s\n' "$offered"; exit 1; }
+Checkpoint.rewound
+Monitor.assign
+Monitor.assign_bucket
+Monitor.check
+Monitor.check_stages
+Monitor.checkpoint
+Monitor.new
+Monitor.override_alarm
+Monitor.ramp
+Monitor.ramp_from
+Monitor.restore
+Monitor.stage
+Monitor.status
+Monitor.undo_ramp
+Monitor.undo_ramp_from
+Plan.new" ] || { printf 'the public functions have changed, to:\n%s\n' "$offered"; exit 1; }

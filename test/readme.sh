@@ -1,6 +1,6 @@
 #!/bin/sh
 # Runs README.md's programs as they're shown there, in projects that import the package.
-. test/importers
+. test/importers.sh
 
 # An importer proves some of the package's claims again, by other rules, so the package's own proof
 # doesn't show that this can be released.

@@ -1,4 +1,5 @@
-# What the scripts that import the package share. They start in the package's folder.
+# What the scripts that import the package share. They start in the package's folder, and source
+# this file. It has no #! line, since `stet test --scripts` would then run it as a test of its own.
 set -e
 
 package=$PWD
@@ -23,6 +24,12 @@ release() { mkdir -p src; cat > src/main.stet; quietly stet release; }
 prints() {
   output=$(out/main 2> "$work/log") || { cat "$work/log"; exit 1; }
   [ "$output" = "$1" ] || { printf 'expected:\n%s\nbut got:\n%s\n' "$1" "$output"; exit 1; }
+}
+
+# Lists the public functions and constants, as the current project sees them.
+public_names() {
+  stet doc acme/ratio_alarm --quiet | grep -Eo ' (fn|const) [A-Za-z0-9_.]+' | cut -d ' ' -f 3 |
+    LC_ALL=C sort
 }
 
 # Prints README.md's first example below the heading $1.

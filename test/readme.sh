@@ -5,11 +5,18 @@
 # An importer proves some of the package's claims again, by other rules, so the package's own proof
 # doesn't show that this can be released.
 start first
-example '# ratio_alarm' | release
+example '## Watching' | release
 prints 'old
 watching
 alarmed
 assignment has stopped, because the traffic split looks broken'
+
+start ramping
+example '## Ramping' | build
+prints 'stage 0: oz new, gus old
+stage 1: oz new, gus new
+stage 2: oz new, gus old
+watching'
 
 start ways_back
 example '## When checks keep' | build
@@ -19,15 +26,15 @@ alarmed"
 
 # The simulations are of demo/sharing.stet, so that has to be the same program.
 start sharing
-example '## Sharing' | sed 's|^import acme/|import |' | diff - "$package/demo/sharing.stet"
+example '## Saving and sharing' | sed 's|^import acme/|import |' | diff - "$package/demo/sharing.stet"
 
 # Its callers race on real cores, 200 times from nothing saved.
 always_prints() { for _ in $(seq 200); do rm -f checkout.json; prints "$1"; done; }
 
-example '## Sharing' | build
+example '## Saving and sharing' | build
 always_prints 'after a restart: alarmed'
 
-{ example '## Sharing' | sed '/^fn main/,$d'; cat; } <<'END' | build
+{ example '## Saving and sharing' | sed '/^fn main/,$d'; cat; } <<'END' | build
 fn main() {
   arms = [Arm { name: "old", share: 500_000 }, Arm { name: "new", share: 500_000 }]
   plan = Plan.new("checkout", arms, false_alarm_rate: 0.001)

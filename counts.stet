@@ -109,21 +109,4 @@ pub spec fn total_of(rows: [List<Int>], arm: Int) -> Int { rows.sum(row => row.g
 
 pub proof fn lower_totals_fit(lower: [List<Int>], higher: [List<Int>], arms: Int) {
   claim if none_shrank(lower, higher) and totals_fit(higher, arms) { totals_fit(lower, arms) }
-
-  if none_shrank(lower, higher) {
-    prove every arm in 0..arms { total_of(lower, arm) <= total_of(higher, arm) } by {
-      totals_never_fall(lower, higher, arm)
-    }
-  }
-}
-
-proof fn totals_never_fall(before: [List<Int>], after: [List<Int>], arm: Int) {
-  require none_shrank(before, after)
-  decreases before.size
-
-  claim total_of(before, arm) <= total_of(after, arm)
-
-  if before.size > 0 {
-    totals_never_fall(before[..before.size - 1], after[..after.size - 1], arm)
-  }
 }
